@@ -1,0 +1,102 @@
+// A village's history, which is generated from its number alone.
+import random { Rng }
+import ./event { Event, Telling }
+import ./story { Chapter, Kind, Person, Scene, Slant }
+
+pub const last_number = 9999
+
+pub type Number = Int where 1 <= it <= last_number
+
+pub data Loyalty { loves: Person, resents: Person }
+
+// No other module can write these fields, and nothing here changes a village once it's made.
+pub type Village {
+  pub readonly number: Number,
+  pub readonly culprit: Person,
+  // A grown-up who did nothing to harm the bridge.
+  pub readonly scapegoat: Person,
+  pub readonly events: List<Event>,
+  loyalties: Map<Person, Loyalty>,
+}
+
+pub fn Village.new(number: Number) -> Village {
+  var rng = random.new(number)
+  [culprit, careless, hasty, blameless, spotless] =
+    shuffled_people(edit rng) else panic("there are five people")
+  deeds = [
+    (culprit, Kind.cause),
+    (careless, Kind.lapse),
+    (hasty, Kind.lapse),
+    (blameless, Kind.alibi),
+    (spotless, Kind.alibi),
+  ]
+
+  var events = List<Event>()
+  for (actor, deed) in deeds {
+    for (kind, chapter) in plan_year(deed, edit rng) {
+      events.push(stage(Scene { actor, kind }, chapter, edit rng))
+    }
+  }
+
+  // The shuffle keeps the order of events from giving the culprit away.
+  rng.shuffle(edit events)
+  events.sort_by(event => event.chapter)
+  scapegoat = if blameless == :girl { spotless } else { blameless }
+  Village { number, culprit, scapegoat, events, loyalties: draw_loyalties(edit rng) }
+}
+
+pub fn Village.loyalty(self, person: Person) -> Loyalty {
+  @loyalties.get(person) else panic("everyone has loyalties")
+}
+
+pub fn Village.slant(self, narrator: Person, toward: Person) -> Slant {
+  loyalty = @loyalty(narrator)
+  if toward == narrator { return :own }
+  if toward == loyalty.loves { return :fond }
+  if toward == loyalty.resents { :harsh } else { :plain }
+}
+
+fn shuffled_people(edit rng: Rng) -> List<Person> { rng.sample(Person.all, Person.all.size) }
+
+// What one person does over the year, and in which chapters.
+fn plan_year(deed: Kind, edit rng: Rng) -> List<(Kind, Chapter)> {
+  is_kind_first = rng.chance(0.5)
+  covers_up = deed != :alibi and rng.chance(0.5)
+  [
+    (if is_kind_first { :kindness } else { :omen }, 1),
+    (if is_kind_first { :omen } else { :kindness }, 2),
+    (:burden, rng.between(2, 4)),
+    (:errand, 3),
+    (deed, 4),
+    (if rng.chance(0.6) { :courage } else { :flinch }, story.night_of_the_fall),
+    (if covers_up { :cover_up } else { :amends }, story.inquest),
+  ]
+}
+
+// Gives a scene its onlookers, and then lets the village gossip about it.
+fn stage(scene: Scene, chapter: Chapter, edit rng: Rng) -> Event {
+  others = Person.all.filter(person => person != scene.actor)
+  onlookers = rng.sample(others, if scene.kind.is_revelation { 1 } else { rng.between(1, 2) })
+  var event = Event(scene, chapter, onlookers)
+  for later in chapter..=story.chapter_count {
+    [teller, listener] = rng.sample(others, 2) else panic("two were drawn")
+    event.tell(Telling { teller, listener, chapter: later })
+  }
+
+  event
+}
+
+// People stand in a ring, so that each is loved by just one other, and resented by just one.
+fn draw_loyalties(edit rng: Rng) -> Map<Person, Loyalty> {
+  ring = shuffled_people(edit rng)
+  grudge = rng.between(2, ring.size - 1)
+  var loyalties = Map<Person, Loyalty>()
+  for i, person in ring {
+    loyalties[person] = Loyalty {
+      loves: ring[(i + 1) % ring.size],
+      resents: ring[(i + grudge) % ring.size],
+    }
+  }
+
+  loyalties
+}
