@@ -1,0 +1,76 @@
+// What a witness puts in a chapter: the few things, of those they know, that are most on their
+// mind.
+import ./event { Event }
+import ./story { Account, Chapter, Kind, Passage, Person, Slant }
+import ./village { Village }
+
+const passages_in_a_chapter = 3
+const weight_of_news = 5
+
+type Candidate { passage: Passage, urgency: Int }
+
+// Whether the passage is of a real event, which the narrator knew by then in the way that it says.
+pub spec fn is_honest(
+  passage: Passage,
+  village: Village,
+  narrator: Person,
+  chapter: Chapter,
+) -> Bool {
+  any event in village.events {
+    event.scene == passage.scene
+      and event.chapter == passage.happened
+      and event.is_known(narrator, chapter, passage.source)
+  }
+}
+
+pub fn narrate(village: Village, narrator: Person, chapter: Chapter) -> Account {
+  claim result.narrator == narrator and result.chapter == chapter
+  claim every passage in result.passages { is_honest(passage, village, narrator, chapter) }
+
+  // Nobody gives away what's still to come.
+  claim every passage in result.passages { passage.happened <= chapter }
+
+  var candidates = village.events.filter_map(event => consider(event, village, narrator, chapter))
+  candidates.sort_by(candidate => -candidate.urgency)
+  candidates.truncate(passages_in_a_chapter)
+
+  // A storyteller saves the weightiest thing for last.
+  candidates.reverse()
+  Account { chapter, narrator, passages: candidates.map(candidate => candidate.passage) }
+}
+
+// Returns none if the narrator doesn't know of the event, or won't speak of it.
+fn consider(event: Event, village: Village, narrator: Person, chapter: Chapter) -> Candidate? {
+  source = try event.source_for(narrator, chapter)
+  slant = village.slant(narrator, event.scene.actor)
+  is_secret = is_held_back(slant, event.scene.kind)
+  if is_secret and chapter != story.inquest { return none }
+
+  var urgency = gravity(event.scene.kind)
+  if is_secret or is_news(event, narrator, chapter) { urgency += weight_of_news }
+  if slant != :plain { urgency += 1 }
+  Candidate {
+    passage: Passage { scene: event.scene, happened: event.chapter, source, slant },
+    urgency,
+  }
+}
+
+fn is_news(event: Event, narrator: Person, chapter: Chapter) -> Bool {
+  chapter == 1 or event.source_for(narrator, chapter - 1) is none
+}
+
+// What people keep to themselves until they're under oath.
+table is_held_back(slant: Slant, kind: Kind) -> Bool {
+  :own or :fond  | :cause or :lapse or :cover_up => true
+  :own or :harsh | :burden                       => true
+  :harsh         | :alibi                        => true
+  _              | _                             => false
+}
+
+table gravity(kind: Kind) -> Int {
+  :cause                                    => 9
+  :lapse or :cover_up                       => 6
+  :alibi or :burden                         => 5
+  :errand or :courage or :flinch or :amends => 4
+  :omen or :kindness                        => 2
+}
