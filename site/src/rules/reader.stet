@@ -50,6 +50,10 @@ pub fn Reader.read(edit self, account: Account) {
     @notes[old @notes.size + i].passage == account.passages[i]
   }
 
+  claim every i in old @notes.size..@notes.size {
+    @notes[i].narrator == account.narrator and @notes[i].chapter == account.chapter
+  }
+
   claim @narrators == old @narrators + [account.narrator]
   claim every i in 0..old @opinions.size { @opinions[i] == (old @opinions)[i] }
 

@@ -16,7 +16,7 @@ pub type Village {
   // A grown-up who did nothing to harm the bridge.
   pub readonly scapegoat: Person,
   pub readonly events: List<Event>,
-  loyalties: Map<Person, Loyalty>,
+  loyalties: [Loyalty; 5],
 }
 
 pub fn Village.new(number: Number) -> Village {
@@ -45,9 +45,7 @@ pub fn Village.new(number: Number) -> Village {
   Village { number, culprit, scapegoat, events, loyalties: draw_loyalties(edit rng) }
 }
 
-pub fn Village.loyalty(self, person: Person) -> Loyalty {
-  @loyalties.get(person) else panic("everyone has loyalties")
-}
+pub fn Village.loyalty(self, person: Person) -> Loyalty { @loyalties[Int(person)] }
 
 pub fn Village.slant(self, narrator: Person, toward: Person) -> Slant {
   loyalty = @loyalty(narrator)
@@ -87,12 +85,12 @@ fn stage(scene: Scene, chapter: Chapter, edit rng: Rng) -> Event {
 }
 
 // People stand in a ring, so that each is loved by just one other, and resented by just one.
-fn draw_loyalties(edit rng: Rng) -> Map<Person, Loyalty> {
+fn draw_loyalties(edit rng: Rng) -> [Loyalty; 5] {
   ring = shuffled_people(edit rng)
   grudge = rng.between(2, ring.size - 1)
-  var loyalties = Map<Person, Loyalty>()
+  var loyalties = [Loyalty { loves: :builder, resents: :builder }; 5]
   for i, person in ring {
-    loyalties[person] = Loyalty {
+    loyalties[Int(person)] = Loyalty {
       loves: ring[(i + 1) % ring.size],
       resents: ring[(i + grudge) % ring.size],
     }
