@@ -2,10 +2,17 @@
 // that, so recasting a chapter leaves no trace of the version that it replaces.
 import ./narration { narrate }
 import ./reader { Reader }
-import ./story { Person }
+import ./story { Chapter, Person }
 import ./village { Village }
 
 pub type Edition = List<Person> where it.size <= story.chapter_count
+
+// Gives a chapter to a narrator, provided that all the chapters before it have one.
+pub fn cast(take edition: Edition, chapter: Chapter, narrator: Person) -> Edition {
+  if chapter <= edition.size { edition[chapter - 1] = narrator }
+  if chapter == edition.size + 1 { edition.push(narrator) }
+  edition
+}
 
 // The reader who has read these narrators' chapters, in order.
 pub fn reader_of(village: Village, narrators: [Person]) -> Reader {

@@ -25,3 +25,9 @@ test "there are as many surprises as different revelations" (number: Number, edi
 
   expect reader_of(village, edition).surprises() == revelations.size
 }
+
+test "casting a chapter replaces its narrator or adds the next, and never leaves a gap" {
+  expect cast([:girl, :reeve], 1, :miller) == [:miller, :reeve]
+  expect cast([:girl, :reeve], 3, :miller) == [:girl, :reeve, :miller]
+  expect cast([:girl, :reeve], 4, :miller) == [:girl, :reeve]
+}

@@ -55,6 +55,16 @@ pub fn Opinion.suspect(self) -> Person? { clear_leader(person => @suspicion(pers
 // Whose side the reader is on.
 pub fn Opinion.side(self) -> Person? { clear_leader(person => @sympathy(person)) }
 
+// How many people the reader seriously suspects.
+pub fn Opinion.suspected(self) -> Int {
+  Person.all.count(person => @suspicion(person) >= conviction)
+}
+
+// How many people have won enough sympathy for the reader to stand by them.
+pub fn Opinion.cared_for(self) -> Int {
+  Person.all.count(person => @sympathy(person) >= conviction)
+}
+
 // A reader who's torn between two people picks neither.
 fn clear_leader(score: fn(Person) -> Int) -> Person? {
   leader = try Person.all.max_by(person => score(person))

@@ -79,6 +79,10 @@ pub fn Reader.opinion_after(self, chapters: Int) -> Opinion {
 
 pub fn Reader.knows(self, scene: Scene) -> Bool { @notes.any(note => note.passage.scene == scene) }
 
+pub fn Reader.first_read(self, scene: Scene) -> Chapter? {
+  @notes.first_where(note => note.passage.scene == scene)?.chapter
+}
+
 pub fn Reader.believes(self, scene: Scene) -> Bool {
   @notes.any(note => note.passage.scene == scene and is_credible(note.passage))
 }

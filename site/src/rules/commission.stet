@@ -1,0 +1,59 @@
+// The responses that a player can set out to earn from the reader.
+import ./reader { Reader }
+import ./story { Person, Scene }
+import ./village { Village }
+
+pub type Commission = mercy | truth | twist | whitewash | elegy | sensation
+
+pub type Term =
+  | blames(Person)
+  | sides_with(Person)
+  | believes_the_cause
+  | never_learns_the_cause
+  | misled_until_the_inquest
+  | learns_the_cause_last
+  | blames_the_culprit
+  | suspects_only_one
+  | cares_for_everyone
+  | hears_every_voice
+  | is_surprised(times: Int)
+
+pub fn Commission.terms(self, village: Village) -> List<Term> {
+  match self {
+    :mercy => [:blames(:builder), :sides_with(:builder)]
+    :truth => [:believes_the_cause, :blames_the_culprit, :suspects_only_one]
+    :twist => [:misled_until_the_inquest, :learns_the_cause_last, :blames_the_culprit]
+    :whitewash => [:blames(village.scapegoat), :never_learns_the_cause]
+    :elegy => [:believes_the_cause, :cares_for_everyone]
+    :sensation => [:is_surprised(7), :hears_every_voice]
+  }
+}
+
+pub fn Commission.is_earned(self, village: Village, reader: Reader) -> Bool {
+  reader.narrators.size == story.chapter_count
+    and @terms(village).all(term => term.is_met(village, reader))
+}
+
+// Whether the term holds of the reader as they are now.
+pub fn Term.is_met(self, village: Village, reader: Reader) -> Bool {
+  cause = Scene { actor: village.culprit, kind: :cause }
+  match self {
+    :blames(person) => reader.opinion().suspect() == person
+    :sides_with(person) => reader.opinion().side() == person
+    :believes_the_cause => reader.believes(cause)
+    :never_learns_the_cause => not reader.knows(cause)
+    :misled_until_the_inquest => was_misled(reader, village.culprit)
+    :learns_the_cause_last => reader.first_read(cause) == story.inquest
+    :blames_the_culprit => reader.opinion().suspect() == village.culprit
+    :suspects_only_one => reader.opinion().suspected() == 1
+    :cares_for_everyone => reader.opinion().cared_for() == Person.all.size
+    :hears_every_voice => reader.voices() == Person.all.size
+    :is_surprised(times) => reader.surprises() >= times
+  }
+}
+
+fn was_misled(reader: Reader, culprit: Person) -> Bool {
+  reader.narrators.size >= story.night_of_the_fall
+    and reader.opinion_after(story.night_of_the_fall).suspect() is some(suspect)
+    and suspect != culprit
+}

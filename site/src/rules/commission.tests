@@ -1,0 +1,63 @@
+import ./story { Account, Kind, Passage }
+
+// In the first village, the ferryman is the culprit.
+fn holds(term: Term, chapters: [(Person, Kind)]) -> Bool {
+  term.is_met(Village(1), reader_of(chapters))
+}
+
+// The goose girl narrates throughout, with one scene to a chapter.
+fn reader_of(chapters: [(Person, Kind)]) -> Reader {
+  var reader = Reader()
+  for i, (actor, kind) in chapters {
+    passage = Passage {
+      scene: Scene { actor, kind },
+      happened: 1,
+      source: :witnessed,
+      slant: :plain,
+    }
+
+    reader.read(Account { chapter: i + 1, narrator: :girl, passages: [passage] })
+  }
+
+  reader
+}
+
+test "a twist needs a wrong guess after five chapters, and the cause in the sixth" {
+  misled = List.filled(5, (Person.reeve, Kind.errand))
+  expect holds(:misled_until_the_inquest, misled)
+  expect not holds(:misled_until_the_inquest, misled[..4])
+  expect not holds(:misled_until_the_inquest, List.filled(5, (Person.ferryman, Kind.errand)))
+  expect not holds(:misled_until_the_inquest, List.filled(5, (Person.reeve, Kind.kindness)))
+  expect Commission.twist.is_earned(Village(1), reader_of(misled + [(:ferryman, :cause)]))
+  expect not holds(:learns_the_cause_last, List.filled(6, (Person.ferryman, Kind.cause)))
+}
+
+test "the truth leaves no second suspect" {
+  expect holds(:suspects_only_one, [(:ferryman, :cause), (:reeve, :omen)])
+  expect not holds(:suspects_only_one, [(:ferryman, :cause), (:reeve, :errand)])
+}
+
+test "a lapse isn't the cause" {
+  expect holds(:never_learns_the_cause, [(:reeve, :lapse)])
+  expect not holds(:believes_the_cause, [(:reeve, :lapse)])
+  expect not holds(:never_learns_the_cause, [(:ferryman, :cause)])
+  expect holds(:believes_the_cause, [(:ferryman, :cause)])
+}
+
+test "caring for four people isn't caring for everyone" {
+  heroes = Person.all.map(person => (person, Kind.courage))
+  expect holds(:cares_for_everyone, heroes) and not holds(:cares_for_everyone, heroes[1..])
+}
+
+test "a commission isn't earned until the book is finished" {
+  story_so_far = [
+    (Person.builder, Kind.errand),
+    (:builder, :courage),
+    (:builder, :burden),
+    (:builder, :kindness),
+    (:reeve, :omen),
+    (:reeve, :amends),
+  ]
+  expect not Commission.mercy.is_earned(Village(1), reader_of(story_so_far[..5]))
+  expect Commission.mercy.is_earned(Village(1), reader_of(story_so_far))
+}

@@ -1,0 +1,64 @@
+// Reads every edition of a village, so that the page never offers a commission that can't be
+// earned, and can give advice on one that can.
+import ./commission { Commission }
+import ./edition { Edition }
+import ./narration { narrate }
+import ./reader { Reader }
+import ./story { Account, Chapter, Person }
+import ./village { Village }
+
+pub const edition_count = Person.all.size.pow(story.chapter_count)
+
+pub data Advice { chapter: Chapter, narrator: Person }
+
+pub type Survey { winners: Map<Commission, List<Edition>> }
+
+pub fn Survey.new(village: Village) -> Survey {
+  drafts = List.filled_by(
+    story.chapter_count,
+    i => Person.all.map(narrator => narrate(village, narrator, i + 1)),
+  )
+  var survey = Survey { winners: Map() }
+  survey.explore(village, Reader(), drafts)
+  survey
+}
+
+// Tries each way to finish the reader's book. `drafts` has the choices for each chapter that's
+// left.
+fn Survey.explore(edit self, village: Village, reader: Reader, drafts: [List<Account>]) {
+  choices = drafts.first() else return @record(village, reader)
+  for account in choices {
+    var further = copy reader
+    further.read(account)
+    @explore(village, further, drafts[1..])
+  }
+}
+
+fn Survey.record(edit self, village: Village, reader: Reader) {
+  for commission in Commission.all {
+    if commission.is_earned(village, reader) {
+      @winners.get_or_insert(commission, []).push(reader.narrators)
+    }
+  }
+}
+
+pub fn Survey.ways_to_earn(self, commission: Commission) -> Int {
+  @winners.get(commission)?.size else 0
+}
+
+// The first step toward a winning edition that keeps as many of the chosen narrators as any does.
+// Returns none if the edition has won already, or if none can.
+pub fn Survey.advice(self, commission: Commission, chosen: [Person]) -> Advice? {
+  winners = try @winners.get(commission)
+  nearest = try winners.min_by(winner => steps_to(winner, chosen).size)
+  steps_to(nearest, chosen).first()
+}
+
+fn steps_to(winner: Edition, chosen: [Person]) -> List<Advice> {
+  var steps = List<Advice>()
+  for i, narrator in winner {
+    if chosen.get(i) != narrator { steps.push(Advice { chapter: i + 1, narrator }) }
+  }
+
+  steps
+}

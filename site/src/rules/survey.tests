@@ -1,0 +1,37 @@
+test "every commission can be earned in the first village" {
+  survey = Survey(Village(1))
+  for commission in Commission.all { expect survey.ways_to_earn(commission) > 0 }
+}
+
+test "the count agrees with reading each edition from the start" {
+  set_time_limit(120s)
+  village = Village(2)
+  var ways = 0
+  for code in 0..15_625 {
+    narrators = List.filled_by(6, i => Person.all[code / 5.pow(i) % 5])
+    opinion = edition.reader_of(village, narrators).opinion()
+    if opinion.suspect() == :builder and opinion.side() == :builder { ways += 1 }
+  }
+
+  expect Survey(village).ways_to_earn(:mercy) == ways
+}
+
+test "following the advice earns any commission in six steps, even after a bad start" {
+  village = Village(each(1, 2, 5))
+  survey = Survey(village)
+  for commission in Commission.all {
+    var chosen: List<Person> = [:reeve, :reeve, :reeve]
+    for _ in 0..6 {
+      advice = survey.advice(commission, chosen) else break
+      chosen = edition.cast(chosen, advice.chapter, advice.narrator)
+    }
+
+    expect commission.is_earned(village, edition.reader_of(village, chosen))
+    expect survey.advice(commission, chosen) is none
+  }
+}
+
+test "there's no advice on a commission that can't be earned" {
+  survey = Survey(Village(6))
+  expect survey.ways_to_earn(:mercy) == 0 and survey.advice(:mercy, []) is none
+}
