@@ -1,0 +1,32 @@
+import ../rules/story { Kind, Person }
+
+fn Script.all_words(self) -> Text { "{@gist} {@told} {@own} {@fond} {@harsh} {@note}" }
+
+test "a scene names its actor, and none of the other four" {
+  for actor in Person.all {
+    for kind in Kind.all {
+      words = of(Scene { actor, kind })
+      expect words.gist.contains(actor.first_name) and words.told.contains(actor.first_name)
+      expect Person.all.filter(person => words.all_words().contains(person.first_name)) == [actor]
+    }
+  }
+}
+
+test "a scene that can be told before the fall doesn't give the fall away" {
+  for actor in Person.all {
+    for kind in [Kind.omen, :kindness, :burden, :errand, :cause, :lapse, :alibi] {
+      words = of(Scene { actor, kind })
+
+      // Someone's own account of a shameful thing, or a friend's, waits for the inquest.
+      early = if kind.is_shameful {
+        "{words.told} {words.harsh} {words.note}"
+      } else {
+        words.all_words()
+      }
+
+      for spoiler in [" fell", "inquest", "coroner", "coffin"] {
+        expect not early.contains(spoiler)
+      }
+    }
+  }
+}
