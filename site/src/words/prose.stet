@@ -1,0 +1,41 @@
+// Turns an account into paragraphs. It's given no village, so it can't say more than the narrator
+// did.
+import ../rules/story { Account, Passage }
+import ./names
+import ./script
+import ./voices
+
+// `lead` says how the narrator knows, `body` what happened, and `aside` what they make of it.
+pub data Paragraph { lead: Text, body: Text, aside: Text }
+
+pub fn Paragraph.text(self) -> Text { "{@lead} {@body} {@aside}".trim() }
+
+pub fn opening(account: Account) -> Text { voices.opening(account.narrator, account.chapter) }
+
+pub fn paragraph(account: Account, position: Int) -> Paragraph {
+  passage = account.passages[position]
+  words = script.of(passage.scene)
+  Paragraph {
+    lead: lead(account, passage, position),
+    body: if passage.slant == :own { words.own } else { words.told },
+    aside: match passage.slant {
+      :fond => words.fond
+      :harsh => words.harsh
+      :own | :plain => ""
+    },
+  }
+}
+
+fn lead(account: Account, passage: Passage, position: Int) -> Text {
+  time = names.of_time(passage.happened)
+  is_past = passage.happened < account.chapter
+  match passage.source {
+    :told_by(teller) => {
+      heard = voices.hearing(account.narrator, teller.first_name)[position]
+      if is_past { "{heard} It goes back to {time}." } else { heard }
+    }
+    :witnessed if is_past => voices.recalling(account.narrator, time)[position]
+    :witnessed if passage.slant == :own => ""
+    :witnessed => voices.seeing(account.narrator)[position]
+  }
+}
