@@ -1,0 +1,31 @@
+.line { display: grid; grid-template-columns: minmax(0, 1fr) var(--margin-width) }
+.line > :first-child { margin: 0; padding: 0 1.4rem 0.85rem 2.6rem }
+h2 { margin: 0; font-size: 2rem; font-weight: 400; line-height: 1.15 }
+.eyebrow { color: var(--person) }
+.opening, .passage { position: relative; font-size: 1.1rem; line-height: 1.48 }
+
+.opening::first-letter {
+  initial-letter: 2;
+  margin-right: 0.35rem;
+  color: var(--person);
+}
+
+/* The number ties a paragraph to its picture in the plate. */
+.passage::before {
+  content: attr(data-number);
+  position: absolute;
+  left: 1.45rem;
+  top: 0.25rem;
+  color: var(--person);
+  font-size: 0.8rem;
+  font-weight: 700;
+}
+
+.slant-fond { background: linear-gradient(transparent 55%, #eec95f88 55%) }
+.slant-harsh { text-decoration: underline wavy #2b242199 1px; text-underline-offset: 0.2em }
+
+@media (max-width: 40rem) {
+  .line { display: block }
+  .line > :first-child { padding-inline: 1.6rem 1rem }
+  .passage::before { left: 0.65rem }
+}

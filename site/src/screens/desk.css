@@ -1,0 +1,14 @@
+.left-page { display: grid; gap: 0.5rem; align-content: start; padding: 1rem 1.5rem 0 }
+.right-page { display: flex; flex-direction: column; grid-area: 1 / 2 / 3 }
+
+.draft {
+  flex: 1;
+  margin: 0;
+  padding: 1.5rem 0 0;
+  background: var(--margin-rule);
+}
+
+@media (max-width: 62rem) {
+  .right-page { grid-area: auto }
+  .left-page { padding-inline: 0.75rem }
+}
