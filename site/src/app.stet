@@ -2,6 +2,7 @@ import router
 import site
 import ./place { Place }
 import ./rules/village { Village }
+import ./screens/contents { Contents }
 import ./screens/desk { Desk }
 
 const config = site.Config { base: "./" }
@@ -19,6 +20,7 @@ live history = Village(@number)
 
 view Page() {
   <main class="light">
-    <Desk village={@history} here={@here} chapter={min(@here.page, 6)}/>
+    <Contents here={@here}/>
+    <Desk key={@here.page} village={@history} here={@here} chapter={min(@here.page, 6)}/>
   </main>
 }

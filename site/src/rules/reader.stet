@@ -77,6 +77,10 @@ pub fn Reader.opinion_after(self, chapters: Int) -> Opinion {
   if chapters == 0 { Opinion() } else { @opinions[chapters - 1] }
 }
 
+pub fn Reader.notes_on(self, chapter: Int) -> List<Note> {
+  @notes.filter(note => note.chapter == chapter)
+}
+
 pub fn Reader.knows(self, scene: Scene) -> Bool { @notes.any(note => note.passage.scene == scene) }
 
 pub fn Reader.first_read(self, scene: Scene) -> Chapter? {

@@ -1,9 +1,14 @@
 // A chapter's text, with a margin beside each paragraph.
+import ../rules/reader { Reader }
 import ../rules/story { Account }
 import ../words/names
 import ../words/prose
+import ./margin { MarginNote, Slip }
 
-pub view ChapterText(account: Account) {
+// The chapter is shown as a draft if the reader hasn't got this far.
+pub view ChapterText(account: Account, reader: Reader) {
+  live notes = reader.notes_on(account.chapter)
+
   <article class="chapter person-{account.narrator.name}">
     <header class="line">
       <hgroup>
@@ -19,6 +24,11 @@ pub view ChapterText(account: Account) {
           "{paragraph.lead} {paragraph.body} "
           <span class="slant-{passage.slant.name}">{paragraph.aside}</span>
         </p>
+        if @notes.get(position) is some(note) {
+          <MarginNote reader={reader} note={note} position={position}/>
+        } else {
+          <Slip reader={reader} passage={passage}/>
+        }
       </div>
     }
   </article>

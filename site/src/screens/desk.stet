@@ -1,24 +1,40 @@
 // The open book, where a chapter's five drafts are compared and one is given to the reader.
+import router
 import widgets/tabs
 import ../place { Place }
+import ../rules/edition
 import ../rules/narration { narrate }
 import ../rules/story { Chapter, Person }
 import ../rules/village { Village }
 import ./chapter { ChapterText }
+import ./foot { Foot }
 import ./witnesses { Witnesses }
 
 pub view Desk(village: Village, here: Place, chapter: Chapter) {
-  var narrator: Person = here.edition.get(chapter - 1) else :builder
+  // This is whose draft is being looked at, until it's given to the reader.
+  var picked: Person? = none
+  live narrator: Person = @picked else here.edition.get(chapter - 1) else :builder
   live account = narrate(village, @narrator, chapter)
+  live is_read = here.edition.get(chapter - 1) == @narrator
+
+  // On turning back, the reader is shown as they were then, with no word of the later chapters.
+  live reader =
+    edition.reader_of(village, here.edition[..if @is_read { chapter } else { chapter - 1 }])
+
+  fn give() {
+    router.step(here.with_narrator(chapter, @narrator).href())
+    @picked = none
+  }
 
   <div class="spread">
     <div class="left-page">
-      <Witnesses village={village} selected={@narrator} on.select={@narrator = value}/>
+      <Witnesses village={village} selected={@narrator} on.select={@picked = value}/>
     </div>
     <div class="right-page">
       <tabs.Panel id="narrators" class="draft">
-        <ChapterText account={@account}/>
+        <ChapterText account={@account} reader={@reader}/>
       </tabs.Panel>
+      <Foot reader={@reader} here={here} chapter={chapter} narrator={@narrator} on.give={give()}/>
     </div>
   </div>
 }

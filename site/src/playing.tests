@@ -1,0 +1,16 @@
+// Steps that the page tests share. They play the first village, where Jory is the culprit.
+import test_tabs { BrowserTab, open_tab }
+import ./rules/story { Person }
+
+pub fn open_book(told: Str, page: Int, commission: Str = "mercy") -> BrowserTab {
+  open_tab("/?village=1&commission={commission}&told={told}&page={page}")
+}
+
+pub fn pick(tab: BrowserTab, narrator: Person) {
+  tab.click("{narrator.first_name} the {narrator.trade}")
+}
+
+pub fn tell(tab: BrowserTab, narrator: Person) {
+  pick(tab, narrator)
+  tab.click("Let {narrator.first_name} tell it")
+}
