@@ -1,6 +1,7 @@
 // The open book, where a chapter's five drafts are compared and one is given to the reader.
 import router
 import widgets/tabs
+import ../art/plate { Plate }
 import ../place { Place }
 import ../rules/edition
 import ../rules/narration { narrate }
@@ -29,6 +30,7 @@ pub view Desk(village: Village, here: Place, chapter: Chapter) {
   <div class="spread">
     <div class="left-page">
       <Witnesses village={village} selected={@narrator} on.select={@picked = value}/>
+      <Plate account={@account}/>
     </div>
     <div class="right-page">
       <tabs.Panel id="narrators" class="draft">
