@@ -9,3 +9,26 @@ test "the bridge is whole in chapters 3 and 4, and broken only after them" {
   expect tab.count(css(".plate .whole")) == if chapter is 3 | 4 { 1 } else { 0 }
   expect tab.count(css(".plate .broken")) == if chapter >= 5 { 1 } else { 0 }
 }
+
+test "the plate draws the narrator's three scenes, colored by their loyalties, and no others" {
+  tab = open_book("bb", 3)
+  pick(tab, :ferryman)
+  expect tab.count(css(".vignette")) == 3
+  expect tab.attribute(css(".vignette.person-builder.slant-harsh .prop"), "data-prop") == "brazier"
+  expect tab.attribute(css(".vignette.person-reeve.slant-fond .prop"), "data-prop") == "chest"
+  expect tab.attribute(css(".vignette.person-ferryman.slant-own .prop"), "data-prop") == "iron_bar"
+
+  // Jory only heard about the chest, from Maren.
+  expect tab.count(css(".hearsay")) == 1
+  expect tab.attribute(css(".hearsay.person-reeve .teller"), "data-teller") == "builder"
+}
+
+test "only the narrator's home and the places that they speak of are drawn in full" {
+  tab = open_book("bb", 3)
+  pick(tab, :ferryman)
+  expect tab.count(css(".noticed")) == 3
+  expect tab.count(css(".noticed.site-ferry, .noticed.site-lodge, .noticed.site-hall")) == 3
+  pick(tab, :miller)
+  expect tab.count(css(".noticed")) == 2
+  expect tab.count(css(".noticed.site-mill, .noticed.site-meadow")) == 2
+}

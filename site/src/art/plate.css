@@ -1,2 +1,4 @@
-.plate { display: block; width: 100% }
+.plate { --narrator: var(--person); display: block; width: 100% }
 .frame { fill: none; stroke: var(--ink); stroke-width: 2 }
+.pin circle { fill: var(--narrator); stroke: #fffaf0; stroke-width: 2 }
+.pin text { fill: #fffaf0; font-size: 18px; font-weight: 700; text-anchor: middle }
