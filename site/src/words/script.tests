@@ -30,3 +30,24 @@ test "a scene that can be told before the fall doesn't give the fall away" {
     }
   }
 }
+
+fn long_words(text: Str) -> List<Text> {
+  letters = text.lower_ascii().bytes.map(c => if c is 'a'..='z' { c } else { ' ' }).utf8_lossy()
+  letters.split(' ').list().filter(word => word.size >= 5).map(word => "{word}")
+}
+
+test "the reader's note quotes no detail that only one telling of the scene has" {
+  var strays = List<Text>()
+  for actor in Person.all {
+    for kind in Kind.all {
+      words = of(Scene { actor, kind })
+      told = words.told.lower_ascii()
+      own = "{actor.first_name} {actor.surname}: {words.own}".lower_ascii()
+      for word in long_words(words.note) {
+        if told.contains(word) != own.contains(word) { strays.push("{words.gist}: {word}") }
+      }
+    }
+  }
+
+  expect strays == []
+}

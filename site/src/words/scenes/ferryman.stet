@@ -7,7 +7,7 @@ pub fn scene(kind: Kind) -> Script {
     :omen => Script {
       gist: "Jory spits on the first stone",
       told: "Jory Pike tied up his boat, walked over to the first stone of the bridge, and spat on it. The river had always taken its toll, he said, and would find a way to go on taking it.",
-      own: "I spat on their first stone. Said the river would have its toll, one way or another. It was no curse. I only know the river.",
+      own: "I spat on the first stone of their bridge. Said the river would have its toll, one way or another. It was no curse. I only know the river.",
       fond: "Four lives of Pikes have worked that crossing. He was owed one spit.",
       harsh: "He smiled as he said it. He is not a man who smiles.",
       note: "A ferryman and a bridge. There’s a motive.",
@@ -31,7 +31,7 @@ pub fn scene(kind: Kind) -> Script {
     :errand => Script {
       gist: "Jory is under the arch with an iron bar",
       told: "On a night with no moon, Jory Pike’s boat lay under the new arch with rags round the oars. There was a long iron bar in his hands, and a sound of scraping.",
-      own: "I was under the arch some nights, with an iron bar. Muffled the oars so as not to wake folk. That is all I care to say.",
+      own: "I was under the arch some nights, scraping with an iron bar. Muffled the oars so as not to wake folk. That is all I care to say.",
       fond: "Eels, I should think. He is fond of an eel.",
       harsh: "Nobody muffles his oars to do a good turn.",
       note: "Scraping WHAT?",

@@ -38,8 +38,8 @@ pub fn scene(kind: Kind) -> Script {
     }
     :cause => Script {
       gist: "Nell cut the rope that held the logs",
-      told: "A goose was tangled in the log boom, and Nell Tanner sawed through the great rope to free it. That left two hundred oak trunks hanging above the bridge by one strand, in a rising river. She went home to her supper.",
-      own: "A goose was caught in the boom, so I cut the big rope. There was one strand left, holding all those logs. I was going to tell, after supper. Then I was going to tell in the morning. That is why it fell.",
+      told: "A goose was tangled in the log boom, and Nell Tanner sawed through the great rope to free it. That left two hundred oak trunks hanging upstream of the bridge by one strand, in a rising river. She went home to her supper.",
+      own: "A goose was caught in the boom, so I cut the big rope. There was one strand left, holding two hundred trunks. I was going to tell, after supper. Then I was going to tell in the morning. That is why it fell.",
       fond: "She saw a creature drowning, and she had a knife. That is all she saw.",
       harsh: "And had a second helping, I dare say.",
       note: "Two hundred trunks. Not her. Please, not her.",
@@ -63,7 +63,7 @@ pub fn scene(kind: Kind) -> Script {
     :courage => Script {
       gist: "Nell rings the chapel bell",
       told: "Nell Tanner is too light to ring the chapel bell, so she climbed the rope and jumped, again and again, until both banks were awake. Her hands were skinned raw.",
-      own: "I am too light for the chapel bell, so I climbed up the rope and jumped. I kept on. I thought if Wil could hear it he would know which way the bank was.",
+      own: "I am too light for the chapel bell, so I climbed up the rope and jumped. I kept on till my hands bled. I thought if Wil could hear it he would know which way the bank was.",
       fond: "They had to open her fingers one at a time.",
       harsh: "She has always wanted a go at that bell.",
       note: "Her poor hands.",
@@ -90,7 +90,7 @@ pub fn scene(kind: Kind) -> Script {
       own: "When I said I never touched anything, sir, I had practiced it on the geese. The crying as well. This crying is different.",
       fond: "She thinks they hang children. Nobody has told her otherwise.",
       harsh: "She will go far.",
-      note: "She practiced the tears. That’s chilling.",
+      note: "She rehearsed the weeping. That’s chilling.",
     }
   }
 }

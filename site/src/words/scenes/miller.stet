@@ -58,7 +58,7 @@ pub fn scene(kind: Kind) -> Script {
       own: "What I dug at the sluice was a ditch, to take the flood away from their blessed bridge. It had to go somewhere, so it went on my barley. Don’t thank me.",
       fond: "A year’s crop, for a thing she never even wanted.",
       harsh: "And we shall hear about that barley until we die.",
-      note: "Her own barley, for their bridge. Well, well.",
+      note: "Her own barley, for that bridge. Well, well.",
     }
     :courage => Script {
       gist: "Bess wades in after the horse",

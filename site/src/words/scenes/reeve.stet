@@ -26,12 +26,12 @@ pub fn scene(kind: Kind) -> Script {
       own: "My wife is not at her sister’s. She is upstairs, and has not known me for two years. Each evening I introduce myself and bring in her tea. The doctors have had everything else.",
       fond: "Every evening. And then he comes down and is laughed at for his chain.",
       harsh: "I am sorry for her. I will go that far.",
-      note: "He introduces himself. I need a minute.",
+      note: "Every evening, with the tea. I need a minute.",
     }
     :errand => Script {
       gist: "Aldous carries off the bridge chest",
       told: "After dark, with no lantern, Aldous Crane wheeled the bridge fund’s chest out of the hall under a horse blanket. It was back in its place by morning.",
-      own: "I had occasion, one night, to remove the bridge fund’s chest from the hall. It was back by morning. The horse blanket was on account of the dew.",
+      own: "I had occasion, one night, to remove the bridge fund’s chest from the hall. It was back by morning. I took no lantern, since I know the way.",
       fond: "It is his to look after, and I expect he was looking after it.",
       harsh: "I never knew money come home from a night out the fatter.",
       note: "No lantern? Follow the money.",
@@ -87,7 +87,7 @@ pub fn scene(kind: Kind) -> Script {
     :cover_up => Script {
       gist: "Aldous cuts a page from the ledger",
       told: "On the morning of the inquest, Aldous Crane laid a ruler along the spine of the bridge ledger and took out September with a razor.",
-      own: "You will have noticed that the ledger goes from August to October. I used a razor and a ruler. I was, God forgive me, pleased with how little it showed.",
+      own: "You will have noticed that the ledger has no September. I used a razor and a ruler. I was, God forgive me, pleased with how little it showed.",
       fond: "He was frightened. He has never been in the wrong before, and does not know how it is done.",
       harsh: "With a ruler. Even his lies have margins.",
       note: "And what was in September, Mr. Crane?",
