@@ -85,3 +85,17 @@ test "a double click tells one chapter, and stays on it" {
   tab.double_click(css(".give"))
   expect tab.address().ends_with("told=b&page=1")
 }
+
+test "the river shows each person's sympathy and suspicion" {
+  tab = open_book("bbm", 4)
+  expect tab.texts(css(".sympathy")) == ["+3", "0", "+2", "+3", "−1"]
+  expect tab.texts(css(".suspicion")) == ["2", "0", "5", "5", "5"]
+  expect tab.count(css(".favor")) == 0
+
+  tell(tab, :builder)
+  expect tab.texts(css(".sympathy")) == ["+4", "0", "+8", "+1", "−1"]
+  expect tab.texts(css(".suspicion")) == ["2", "0", "4", "13 ← did it", "5"]
+  expect tab.count(css(".favor")) == 1 and tab.count(css(".person-miller .favor")) == 1
+  expect tab.attribute(css(".person-ferryman .bar"), "width") == "53"
+  expect tab.count(css(".person-miller .walker[style*='276px']")) == 1
+}

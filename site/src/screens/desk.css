@@ -1,4 +1,5 @@
 .left-page { display: grid; gap: 0.5rem; align-content: start; padding: 1rem 1.5rem 0 }
+.mind { padding: 0.4rem 1.5rem 0.8rem }
 .right-page { display: flex; flex-direction: column; grid-area: 1 / 2 / 3 }
 
 .draft {
@@ -10,5 +11,5 @@
 
 @media (max-width: 62rem) {
   .right-page { grid-area: auto }
-  .left-page { padding-inline: 0.75rem }
+  .left-page, .mind { padding-inline: 0.75rem }
 }

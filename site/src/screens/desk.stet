@@ -1,6 +1,7 @@
 // The open book, where a chapter's five drafts are compared and one is given to the reader.
 import router
 import widgets/tabs
+import ../art/banks { Banks }
 import ../art/plate { Plate }
 import ../place { Place }
 import ../rules/edition
@@ -38,5 +39,6 @@ pub view Desk(village: Village, here: Place, chapter: Chapter) {
       </tabs.Panel>
       <Foot reader={@reader} here={here} chapter={chapter} narrator={@narrator} on.give={give()}/>
     </div>
+    <div class="mind"><Banks opinion={@reader.opinion()}/></div>
   </div>
 }

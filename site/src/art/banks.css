@@ -1,0 +1,15 @@
+.banks { display: block; width: 100%; fill: var(--ink); font-size: 13px }
+.headings { fill: var(--faded); font-style: italic }
+.far-bank { fill: #ddd5c6 }
+.near-bank { fill: #f3e2ae }
+.river { fill: #b3cfd3 }
+.name { fill: var(--person); font-size: 15px; font-weight: 700 }
+.track { stroke: #2b242133; stroke-dasharray: 2 4 }
+.footbridge { fill: none; stroke: #a9835a; stroke-width: 6; stroke-dasharray: 5 1 }
+.favor { fill: #fffaf0; stroke: #b98a1f; stroke-width: 2 }
+.bar { fill: var(--red) }
+.accusation { fill: var(--pencil); font-size: 14px; font-style: italic }
+
+@media (prefers-reduced-motion: no-preference) {
+  .walker, .suspicion, .bar { transition: translate 0.9s ease-in-out, width 0.9s ease-in-out }
+}
