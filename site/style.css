@@ -28,12 +28,21 @@
 .person-ferryman { --person: #3f6b4f }
 .person-girl { --person: #a84343 }
 
+html { background: var(--cloth) }
+
 body {
   min-height: 100dvh;
   background: radial-gradient(at 50% 0, #35504a, transparent 70%) no-repeat var(--cloth);
 }
 
-main { max-width: 86rem; margin: 0 auto; padding: 0 1.25rem 1.5rem; background: none; color: var(--ink) }
+main {
+  display: flow-root;
+  max-width: 86rem;
+  margin: 0 auto;
+  padding: 0 1.25rem 1.5rem;
+  background: none;
+  color: var(--ink);
+}
 
 .eyebrow {
   margin: 0;

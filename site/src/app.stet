@@ -1,9 +1,11 @@
 import router
 import site
 import ./place { Place }
+import ./rules/survey { Survey }
 import ./rules/village { Village }
 import ./screens/contents { Contents }
 import ./screens/desk { Desk }
+import ./screens/title_page { TitlePage }
 
 const config = site.Config { base: "./" }
 
@@ -17,10 +19,15 @@ live here = Place.parse(
 // The village follows only its number, so no choice of narrator can reach what happened there.
 live number = @here.number
 live history = Village(@number)
+live editions = Survey(@history)
 
 view Page() {
   <main class="light">
-    <Contents here={@here}/>
-    <Desk key={@here.page} village={@history} here={@here} chapter={min(@here.page, 6)}/>
+    if @here.commission is none {
+      <TitlePage number={@number} survey={@editions}/>
+    } else {
+      <Contents here={@here}/>
+      <Desk key={@here.page} village={@history} here={@here} chapter={min(@here.page, 6)}/>
+    }
   </main>
 }

@@ -70,3 +70,17 @@ fn description(account: Account) -> Text {
   gists = account.passages.map(passage => "{script.of(passage.scene).gist}.").join(" ")
   "{names.of_chapter(account.chapter)}, as {account.narrator.first_name} sees it. {gists}"
 }
+
+// The title page's picture is from nobody's point of view.
+pub view Frontispiece() {
+  <svg
+    class="plate frontispiece"
+    viewBox="0 0 {width} 380"
+    role="img"
+    aria-label="A broken bridge between the two halves of a village, at night"
+  >
+    <Valley chapter={story.night_of_the_fall}/>
+    for site in Site.all { <Building site={site} is_noticed={true}/> }
+    <Weather chapter={story.night_of_the_fall}/>
+  </svg>
+}

@@ -13,7 +13,7 @@ test "the count agrees with reading each edition from the start" {
     if opinion.suspect() == :builder and opinion.side() == :builder { ways += 1 }
   }
 
-  expect Survey(village).ways_to_earn(:mercy) == ways
+  expect Survey(village).ways_to_earn(:mercy) == ways and ways == 807
 }
 
 test "following the advice earns any commission in six steps, even after a bad start" {

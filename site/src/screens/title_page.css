@@ -1,0 +1,51 @@
+.spread { margin-top: 1.5rem }
+.front { display: grid; gap: 1.1rem; align-content: center; padding: 2rem 2.2rem; text-align: center }
+h1 { margin: 0; font-size: clamp(2.4rem, 4.6vw, 4rem); font-weight: 400; line-height: 0.95 }
+h1 i { display: block; color: var(--red); font-size: 0.5em; letter-spacing: 0; line-height: 1.2 }
+p { margin: 0 }
+.blurb { font-size: 1.15rem; line-height: 1.4 }
+.blurb b { display: block }
+ul { display: grid; margin: 0; padding: 0; list-style: none }
+li { display: grid; margin: 0 }
+small { color: var(--faded); font-size: 0.85rem }
+
+.cast { --portrait-size: min(4.4rem, 15vw); grid-template-columns: repeat(5, minmax(0, 1fr)); line-height: 1.2 }
+.cast li { justify-items: center; align-content: start }
+.cast b { margin-top: 0.25rem; color: var(--person) }
+.cast small { font-style: italic }
+
+.offers { display: grid; align-content: center; gap: 0.4rem; padding: 2rem 2.6rem; font-size: 1.05rem }
+h2 { margin: 0; font-size: 2rem; font-weight: 400; line-height: 1.1 }
+.commissions { grid-template-columns: repeat(auto-fit, minmax(14rem, 1fr)); gap: 0.8rem; margin: 0.8rem 0 }
+
+.offer {
+  position: relative;
+  display: grid;
+  grid-template-rows: auto 1fr auto;
+  gap: 0.25rem;
+  padding: 0.85rem 1rem;
+  border: 1px solid var(--rule);
+  border-radius: 0.3rem;
+  color: inherit;
+  font-size: 1rem;
+  line-height: 1.3;
+  text-decoration: none;
+  transition: border-color 0.15s, box-shadow 0.15s;
+}
+
+.offer[href] { background: #fffbf0; box-shadow: 0 1px 2px #5c431f33 }
+.offer[href]:hover { border-color: var(--red); box-shadow: 0 4px 12px #5c431f44 }
+.offer[href]::after { content: "→"; position: absolute; right: 1rem; bottom: 0.8rem; color: var(--red) }
+.offer:not([href]) { border-style: dashed; opacity: 0.65 }
+h3 { margin: 0; color: var(--red); font-size: 1.2rem }
+
+nav { display: grid; grid-template-columns: 1fr auto 1fr; align-items: center; gap: 0.4rem 0.8rem }
+nav p { display: grid; grid-area: 1 / 2; line-height: 1.3; text-align: center }
+nav a { color: var(--red); white-space: nowrap }
+.next { grid-column: 3; justify-self: end }
+
+@media (max-width: 40rem) {
+  .spread { margin-top: 0.5rem }
+  .front, .offers { padding: 1.5rem 1rem }
+  nav p { grid-area: 1 / 1 / 2 / 4 }
+}

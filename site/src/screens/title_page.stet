@@ -1,0 +1,80 @@
+// The first screen, where a village and a commission are chosen.
+import ../art/people { Portrait }
+import ../art/plate { Frontispiece }
+import ../place { Place }
+import ../rules/commission { Commission }
+import ../rules/story { Person }
+import ../rules/survey { Survey, edition_count }
+import ../rules/village { Number }
+import ../words/briefs
+import ../words/names
+
+pub view TitlePage(number: Number, survey: Survey) {
+  <div class="spread">
+    <div class="front">
+      <h1>"Whose Side " <i>"of the"</i> " Bridge"</h1>
+      <Frontispiece/>
+      <p class="blurb">
+        "The bridge at {names.of_village(number)} fell on the day it was to open, and took Wil the carter with it. "
+        "You can’t change what happened. " <b>"You can choose who tells it."</b>
+      </p>
+      <ul class="cast">
+        for person in Person.all {
+          <li class="person-{person.name}">
+            <Portrait person={person}/>
+            <b>{person.first_name}</b>
+            <small>"the {person.trade}"</small>
+          </li>
+        }
+      </ul>
+    </div>
+    <div class="offers">
+      <p class="eyebrow">"You are the editor"</p>
+      <h2>"What should the reader feel?"</h2>
+      <p>
+        "Give each of six chapters to one of five witnesses. Each tells only what they saw or heard, and none is neutral. "
+        "A reader follows along in the margin, and knows nothing but what you print."
+      </p>
+      <ul class="commissions">
+        for commission in Commission.all {
+          <li>
+            <Offer number={number} commission={commission} ways={survey.ways_to_earn(commission)}/>
+          </li>
+        }
+      </ul>
+      <Villages number={number}/>
+    </div>
+  </div>
+}
+
+view Offer(number: Number, commission: Commission, ways: Int) {
+  <a class="offer" href={if ways > 0 { Place { number, commission }.href() }}>
+    <h3>{briefs.title(commission)}</h3>
+    <p>{briefs.pitch(commission)}</p>
+    <small class="odds">
+      if ways == 0 {
+        "No edition of this village earns it"
+      } else {
+        <b>{briefs.difficulty(ways)}</b>
+        " · {ways.with_commas()} of {edition_count.with_commas()} editions"
+      }
+    </small>
+  </a>
+}
+
+view Villages(number: Number) {
+  <nav aria-label="Villages">
+    if Number.of(number - 1) is some(previous) {
+      <a class="previous" href={Place { number: previous }.href()}>
+        "← {names.of_village(previous)}"
+      </a>
+    }
+    <p>
+      <b>"Village {number}: {names.of_village(number)}"</b>
+      <small>"Each has its own culprit, gossip and grudges."</small>
+    </p>
+    if Number.of(number + 1) is some(next) {
+      <a class="next" href={Place { number: next }.href()}>"{names.of_village(next)} →"</a>
+    }
+  </nav>
+}

@@ -1,0 +1,27 @@
+import test_tabs { css, open_tab }
+
+with test_tabs
+
+test "a commission opens the book of the village that was chosen" {
+  tab = open_tab("/")
+  expect tab.is_visible("Village 1: Alderford") and tab.count(css(".previous")) == 0
+  tab.click("Withymere →")
+
+  // survey.tests counts these 807 by reading every edition from the start.
+  expect tab.texts(css(".odds")).first() == "Gentle · 807 of 15,625 editions"
+  tab.click(css("h3", text: "The Last-Page Twist"))
+  expect tab.address() == "/?village=2&commission=twist&told=&page=1"
+  tab.click("Whose Side of the Bridge")
+  expect tab.is_visible("Village 2: Withymere")
+}
+
+test "a commission that no edition earns can't be taken" {
+  tab = open_tab("/?village=6")
+  expect tab.texts(css(".offer:not([href]) h3")) == ["Forgive the Builder"]
+  expect tab.is_visible("No edition of this village earns it")
+}
+
+test "the road ends at the last village" {
+  tab = open_tab("/?village=9999")
+  expect tab.count(css(".previous")) == 1 and tab.count(css(".next")) == 0
+}

@@ -1,0 +1,40 @@
+// How the publisher words each commission. None of this names the culprit.
+import ../rules/commission { Commission, Term }
+
+pub table title(commission: Commission) -> Str {
+  :mercy     => "Forgive the Builder"
+  :truth     => "Nothing but the Truth"
+  :twist     => "The Last-Page Twist"
+  :whitewash => "A Convenient Villain"
+  :elegy     => "An Elegy for Everyone"
+  :sensation => "The Page-Turner"
+}
+
+pub table pitch(commission: Commission) -> Str {
+  :mercy     => "Let the reader blame Maren Holt, and love her anyway."
+  :truth     => "Find what brought it down, and leave no one else under a cloud."
+  :twist     => "Lead the reader astray for five chapters, then pull the rug."
+  :whitewash => "Bury the cause, and pin it on someone innocent."
+  :elegy     => "Tell the truth, and leave the reader unable to hate anyone."
+  :sensation => "Use every voice, and spill every secret you can."
+}
+
+pub table wording(term: Term) -> Text {
+  :blames(person)           => "Blames {person.first_name}"
+  :sides_with(person)       => "Takes {person.first_name}’s side"
+  :believes_the_cause       => "Gets the true cause from a witness"
+  :never_learns_the_cause   => "Never hears the true cause"
+  :misled_until_the_inquest => "Guesses wrong after chapter 5"
+  :learns_the_cause_last    => "First hears the cause in chapter 6"
+  :blames_the_culprit       => "Blames the culprit"
+  :suspects_only_one        => "Suspects just one person by 3 or more"
+  :cares_for_everyone       => "Has all five across the river, at +3 or more"
+  :hears_every_voice        => "Hears all five narrators"
+  :is_surprised(times)      => "Is surprised {times} times"
+}
+
+pub table difficulty(ways: Int) -> Str {
+  0..=99    => "Hard"
+  100..=799 => "Tricky"
+  else      => "Gentle"
+}
