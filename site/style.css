@@ -44,6 +44,9 @@ main {
   color: var(--ink);
 }
 
+/* The usual corner is where the buttons for telling a chapter are. */
+.toasts { --toasts-inset: 6rem 1.5rem auto auto }
+
 .eyebrow {
   margin: 0;
   color: var(--faded);

@@ -1,8 +1,11 @@
 import router
 import site
+import widgets/toasts
 import ./place { Place }
+import ./rules/edition
 import ./rules/survey { Survey }
 import ./rules/village { Village }
+import ./screens/brief { Brief }
 import ./screens/contents { Contents }
 import ./screens/desk { Desk }
 import ./screens/title_page { TitlePage }
@@ -20,14 +23,17 @@ live here = Place.parse(
 live number = @here.number
 live history = Village(@number)
 live editions = Survey(@history)
+live reader = edition.reader_of(@history, @here.edition)
 
 view Page() {
   <main class="light">
-    if @here.commission is none {
-      <TitlePage number={@number} survey={@editions}/>
-    } else {
+    if @here.commission is some(commission) {
       <Contents here={@here}/>
+      <Brief commission={commission} village={@history} reader={@reader} survey={@editions}/>
       <Desk key={@here.page} village={@history} here={@here} chapter={min(@here.page, 6)}/>
+    } else {
+      <TitlePage number={@number} survey={@editions}/>
     }
+    <toasts.ToastList/>
   </main>
 }

@@ -2,6 +2,8 @@
 .line > :first-child { margin: 0; padding: 0 1.4rem 0.85rem 2.6rem }
 h2 { margin: 0; font-size: 2rem; font-weight: 400; line-height: 1.15 }
 .eyebrow { color: var(--person) }
+.unread { margin: 0 0.8rem; color: var(--faded); font-size: 0.9rem; font-style: italic; line-height: 1.2 }
+.unread b { display: block; color: var(--red); font-style: normal; letter-spacing: 0.15em; text-transform: uppercase }
 .opening, .passage { position: relative; font-size: 1.1rem; line-height: 1.48 }
 
 .opening::first-letter {
@@ -28,4 +30,5 @@ h2 { margin: 0; font-size: 2rem; font-weight: 400; line-height: 1.15 }
   .line { display: block }
   .line > :first-child { padding-inline: 1.6rem 1rem }
   .passage::before { left: 0.65rem }
+  .unread { margin: -0.4rem 1.6rem 0.8rem }
 }

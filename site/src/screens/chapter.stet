@@ -15,6 +15,11 @@ pub view ChapterText(account: Account, reader: Reader) {
         <p class="eyebrow">"Chapter {account.chapter}, told by {names.full(account.narrator)}"</p>
         <h2>{names.of_chapter(account.chapter)}</h2>
       </hgroup>
+      if reader.narrators.size < account.chapter {
+        <p class="unread">
+          <b>"Draft"</b>"The reader hasn’t seen this. Pick another face to compare."
+        </p>
+      }
     </header>
     <div class="line"><p class="opening">{prose.opening(account)}</p></div>
     for position, passage in account.passages key position {

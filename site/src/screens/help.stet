@@ -1,0 +1,53 @@
+// Explains how the narrators and the reader behave, and how to read a plate.
+import widgets/dialog
+import ../art/vignette { Vignette }
+import ../rules/story { Passage, Scene, Slant, Source }
+
+pub view Help(on.close) {
+  <dialog.Dialog class="help" aria-label="How it works" on.close={on.close()}>
+    <h2 tabindex="-1" autofocus>"How it works"</h2>
+    <p>
+      "Compare the five drafts of a chapter, and let one witness tell it. You can go back and recast any chapter, and the reader starts afresh. Only how they feel at the end counts, unless the commission says otherwise."
+    </p>
+    <h3>"The witnesses"</h3>
+    <p>
+      "Each tells up to three things that they’ve seen or been told by then. Until the inquest puts them on oath, they hide their own guilt and grief, a friend’s guilt, and an enemy’s excuses."
+    </p>
+    <div class="legend">
+      <Sample slant={:fond} source={:witnessed} caption="A friend glows"/>
+      <Sample slant={:harsh} source={:witnessed} caption="An enemy looms"/>
+      <Sample slant={:plain} source={:told_by(:miller)} caption="Hearsay is uncolored"/>
+    </div>
+    <h3>"The reader"</h3>
+    <ul>
+      <li>
+        "Blames the most suspected person, and sides with the best liked. Either takes at least 3, and no tie."
+      </li>
+      <li>
+        "Warms by 1 to whoever tells a chapter, and by 4 to someone who confesses before being exposed."
+      </li>
+      <li>"Half believes hearsay and self-praise, until a witness confirms it."</li>
+      <li>
+        "Is swayed by a narrator’s first two fond passages and first two harsh ones, and then sees through them."
+      </li>
+      <li>"Is surprised by a revelation only the first time that it’s told."</li>
+    </ul>
+    <button class="primary" on.click={on.close()}>"Back to the book"</button>
+  </dialog.Dialog>
+}
+
+view Sample(slant: Slant, source: Source, caption: Str) {
+  <figure>
+    <svg viewBox="-104 -104 208 208" aria-hidden="true">
+      <Vignette
+        passage={Passage {
+          scene: Scene { actor: :girl, kind: :kindness },
+          happened: 1,
+          source,
+          slant,
+        }}
+      />
+    </svg>
+    <figcaption>{caption}</figcaption>
+  </figure>
+}
