@@ -3,11 +3,13 @@ import site
 import widgets/toasts
 import ./place { Place }
 import ./rules/edition
+import ./rules/story { Chapter }
 import ./rules/survey { Survey }
 import ./rules/village { Village }
 import ./screens/brief { Brief }
 import ./screens/contents { Contents }
 import ./screens/desk { Desk }
+import ./screens/ending { Ending }
 import ./screens/title_page { TitlePage }
 
 const config = site.Config { base: "./" }
@@ -30,7 +32,11 @@ view Page() {
     if @here.commission is some(commission) {
       <Contents here={@here}/>
       <Brief commission={commission} village={@history} reader={@reader} survey={@editions}/>
-      <Desk key={@here.page} village={@history} here={@here} chapter={min(@here.page, 6)}/>
+      if Chapter.of(@here.page) is some(chapter) {
+        <Desk key={chapter} village={@history} here={@here} chapter={chapter}/>
+      } else {
+        <Ending village={@history} commission={commission} reader={@reader} here={@here}/>
+      }
     } else {
       <TitlePage number={@number} survey={@editions}/>
     }

@@ -5,17 +5,17 @@ with test_tabs
 
 test "a term is ticked while the reader meets it, and unticked when they stop" {
   tab = open_book("bb", 3)
-  expect tab.texts(css(".brief li")) == ["Blames Maren", "Takes Maren’s side"]
-  expect tab.texts(css(".met")) == ["Takes Maren’s side"]
+  expect tab.texts(css(".brief li")) == ["blames Maren", "takes Maren’s side"]
+  expect tab.texts(css(".met")) == ["takes Maren’s side"]
   tell(tab, :ferryman)
-  expect tab.texts(css(".met")) == ["Blames Maren"]
+  expect tab.texts(css(".met")) == ["blames Maren"]
 }
 
 test "a revelation that's told twice adds one to the count of surprises" {
   // Maren tells three griefs in chapter 3, and then one of them again, with the cause.
   tab = open_book("bbbb", 4, commission: "sensation")
   expect tab.texts(css(".brief li"))
-    == ["Is surprised 7 times (4 so far)", "Hears all five narrators (1 so far)"]
+    == ["is surprised 7 times (4 so far)", "hears all five narrators (1 so far)"]
 }
 
 test "a hint says whether the book can still earn its commission" {

@@ -19,18 +19,19 @@ pub table pitch(commission: Commission) -> Str {
   :sensation => "Use every voice, and spill every secret you can."
 }
 
+// Each of these follows "a reader who".
 pub table wording(term: Term) -> Text {
-  :blames(person)           => "Blames {person.first_name}"
-  :sides_with(person)       => "Takes {person.first_name}’s side"
-  :believes_the_cause       => "Gets the true cause from a witness"
-  :never_learns_the_cause   => "Never hears the true cause"
-  :misled_until_the_inquest => "Guesses wrong after chapter 5"
-  :learns_the_cause_last    => "First hears the cause in chapter 6"
-  :blames_the_culprit       => "Blames the culprit"
-  :suspects_only_one        => "Suspects just one person by 3 or more"
-  :cares_for_everyone       => "Has all five across the river, at +3 or more"
-  :hears_every_voice        => "Hears all five narrators"
-  :is_surprised(times)      => "Is surprised {times} times"
+  :blames(person)           => "blames {person.first_name}"
+  :sides_with(person)       => "takes {person.first_name}’s side"
+  :believes_the_cause       => "gets the true cause from a witness"
+  :never_learns_the_cause   => "never hears the true cause"
+  :misled_until_the_inquest => "guesses wrong after chapter 5"
+  :learns_the_cause_last    => "first hears the cause in chapter 6"
+  :blames_the_culprit       => "blames the culprit"
+  :suspects_only_one        => "suspects just one person by 3 or more"
+  :cares_for_everyone       => "has all five across the river, at +3 or more"
+  :hears_every_voice        => "hears all five narrators"
+  :is_surprised(times)      => "is surprised {times} times"
 }
 
 pub table difficulty(ways: Int) -> Str {

@@ -1,0 +1,37 @@
+import ../rules/edition { reader_of }
+import ../rules/story { Kind, Scene }
+import ../rules/village { Number, Village }
+
+test "a review cites only scenes that the reader has read" (
+  number: Number,
+  narrators: [Person; 6],
+) {
+  reader = reader_of(Village(number), narrators)
+  text = by(reader).paragraphs.join(" ")
+  for actor in Person.all {
+    for kind in Kind.all {
+      scene = Scene { actor, kind }
+      expect reader.knows(scene) or not text.contains(script.of(scene).gist)
+    }
+  }
+}
+
+test "a review gives the verdict, the loyalty and the course of the guessing" {
+  // The surprises are Bess's grief and Jory's stones, then her alibi, then two cover-ups.
+  reader = reader_of(Village(1), [:builder, :builder, :ferryman, :builder, :builder, :ferryman])
+  expect by(reader) == Review {
+    stars: 4,
+    headline: "Poor Bess. And oh, Jory, how could you?",
+    paragraphs: [
+      "I hold Jory Pike to blame. What weighed most was chapter 4, where we learn that Jory prised stones out of the pier.",
+      "My heart is with Bess Garrow. I keep turning back to chapter 4, where we learn that Bess keeps the wheel turning for a dead man.",
+      "It surprised me 5 times. I accused Maren, then Jory. I do wonder what Aldous, Bess and Nell would have told me.",
+    ],
+  }
+}
+
+test "a reader can forgive someone for what they never did" {
+  reader = reader_of(Village(1), [:builder, :builder, :ferryman, :reeve, :reeve, :builder])
+  expect by(reader).headline == "I blame Maren, and I forgive her"
+  expect by(reader).paragraphs[0].contains("Nobody ever quite says what brought the bridge down")
+}
