@@ -11,6 +11,7 @@ import ./screens/contents { Contents }
 import ./screens/desk { Desk }
 import ./screens/ending { Ending }
 import ./screens/title_page { TitlePage }
+import ./words/briefs
 
 const config = site.Config { base: "./" }
 
@@ -24,14 +25,21 @@ live here = Place.parse(
 // The village follows only its number, so no choice of narrator can reach what happened there.
 live number = @here.number
 live history = Village(@number)
-live editions = Survey(@history)
 live reader = edition.reader_of(@history, @here.edition)
+
+// This takes about a third of a second, so only the title page and a hint ask for it.
+live editions = Survey(@history)
 
 view Page() {
   <main class="light">
     if @here.commission is some(commission) {
       <Contents here={@here}/>
-      <Brief commission={commission} village={@history} reader={@reader} survey={@editions}/>
+      <Brief
+        commission={commission}
+        village={@history}
+        reader={@reader}
+        on.hint={toasts.show(briefs.hint(commission, @here.edition, @editions), duration: 8s)}
+      />
       if Chapter.of(@here.page) is some(chapter) {
         <Desk key={chapter} village={@history} here={@here} chapter={chapter}/>
       } else {

@@ -1,14 +1,12 @@
 // The commission's terms, ticked as the reader meets them, with the publisher's advice on request.
-import widgets/toasts
 import ../rules/commission { Commission, Term }
 import ../rules/reader { Reader }
-import ../rules/survey { Survey }
 import ../rules/village { Village }
 import ../words/briefs
 import ./help { Help }
 
 // The reader here has read every chapter that has a narrator, whichever page is open.
-pub view Brief(commission: Commission, village: Village, reader: Reader, survey: Survey) {
+pub view Brief(commission: Commission, village: Village, reader: Reader, on.hint) {
   var is_helping = false
 
   <section class="brief" aria-label="Your commission">
@@ -24,9 +22,7 @@ pub view Brief(commission: Commission, village: Village, reader: Reader, survey:
       }
     </ul>
     <div class="aids">
-      <button on.click={toasts.show(hint(commission, reader, survey), duration: 8s)}>
-        "Ask for a hint"
-      </button>
+      <button on.click={on.hint()}>"Ask for a hint"</button>
       <button on.click={@is_helping = true}>"How it works"</button>
     </div>
   </section>
@@ -41,16 +37,4 @@ fn progress(term: Term, reader: Reader) -> Text {
   }
 
   " ({so_far} so far)"
-}
-
-fn hint(commission: Commission, reader: Reader, survey: Survey) -> Text {
-  if survey.ways_to_earn(commission) == 0 {
-    return "No edition of this village earns this commission."
-  }
-
-  advice =
-    survey.advice(commission, reader.narrators) else return "You’ve earned it. Don’t change a word."
-  move = "chapter {advice.chapter} to {advice.narrator.first_name}"
-  if advice.chapter > reader.narrators.size { return "It can still be done. Try giving {move}." }
-  "It can’t be done as it stands. Go back and give {move}."
 }

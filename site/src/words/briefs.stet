@@ -1,5 +1,7 @@
 // How the publisher words each commission. None of this names the culprit.
 import ../rules/commission { Commission, Term }
+import ../rules/story { Person }
+import ../rules/survey { Survey }
 
 pub table title(commission: Commission) -> Str {
   :mercy     => "Forgive the Builder"
@@ -38,4 +40,15 @@ pub table difficulty(ways: Int) -> Str {
   0..=99    => "Hard"
   100..=799 => "Tricky"
   else      => "Gentle"
+}
+
+pub fn hint(commission: Commission, chosen: [Person], survey: Survey) -> Text {
+  if survey.ways_to_earn(commission) == 0 {
+    return "No edition of this village earns this commission."
+  }
+
+  advice = survey.advice(commission, chosen) else return "You’ve earned it. Don’t change a word."
+  move = "chapter {advice.chapter} to {advice.narrator.first_name}"
+  if advice.chapter > chosen.size { return "It can still be done. Try giving {move}." }
+  "It can’t be done as it stands. Go back and give {move}."
 }
