@@ -36,3 +36,32 @@ test "there's no review of an unfinished book" {
   tab = open_book("bbfbb", 7)
   expect tab.is_visible("Chapter 6, told by Maren Holt") and tab.count(css(".stamp")) == 0
 }
+
+test "the finished edition has every chapter as it was told, on the page and in the download" {
+  tab = open_book("bbfbbf", 7)
+  expect tab.texts(css(".chapter .eyebrow")) == [
+    "Chapter 1, told by Maren Holt",
+    "Chapter 2, told by Maren Holt",
+    "Chapter 3, told by Jory Pike",
+    "Chapter 4, told by Maren Holt",
+    "Chapter 5, told by Maren Holt",
+    "Chapter 6, told by Jory Pike",
+  ]
+  expect tab.count(css(".passage")) == 17 and tab.count(css(".vignette")) == 17
+  expect tab.count(css(".surprise")) == 5
+
+  tab.click("Download the text")
+  [file] = tab.downloads() else panic("one file is downloaded")
+  expect file.name == "Alderford.txt"
+  for shown in tab.texts(css(".opening, .passage, .remark, .judgment")) {
+    expect file.body.contains(shown)
+  }
+}
+
+test "a copied link opens the same edition for someone else" {
+  tab = open_book("bbfbbf", 7)
+  tab.click("Copy a link to it")
+  (_, some(query)) = (tab.copied() else "").cut('?') else panic("the link has a query")
+  friend = open_tab("/?{query}", browser: "friend")
+  expect friend.texts(css(".passage")) == tab.texts(css(".passage"))
+}
