@@ -65,3 +65,24 @@ test "a copied link opens the same edition for someone else" {
   friend = open_tab("/?{query}", browser: "friend")
   expect friend.texts(css(".passage")) == tab.texts(css(".passage"))
 }
+
+test "the truth is kept back until it's asked for, and says what the reader missed" {
+  tab = open_book("bbfrrb", 7)
+  expect not tab.is_visible("Jory prised stones out of the pier")
+  tab.click("What really happened (spoilers)")
+  expect tab.texts(css(".chronicle h2")) == ["Jory prised stones out of the pier"]
+
+  // Of 17 passages, the midwife and the burned drawings come twice, and the shoe three times.
+  expect tab.texts(css(".share")) == ["Your reader heard of 13 of these 35 events."]
+  expect tab.count(css("tbody tr")) == 35
+  expect tab.texts(css("tbody tr:nth-child(11) td > span")) == [
+    "2",
+    "Maren has a daughter she can’t fetch home",
+    "Maren, Bess",
+    "Nell (2), Aldous (4)",
+    "Chapter 4",
+  ]
+
+  tab.click("What happened")
+  expect tab.has_text(css("tbody tr:first-child"), "Aldous borrowed from the bridge fund")
+}

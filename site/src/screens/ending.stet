@@ -10,7 +10,7 @@ import ../rules/village { Number, Village }
 import ../words/briefs
 import ../words/names
 import ../words/review
-import ./whole_book { WholeBook }
+import ./appendix { Appendix }
 
 pub view Ending(village: Village, commission: Commission, reader: Reader, here: Place) {
   <div class="spread">
@@ -23,7 +23,7 @@ pub view Ending(village: Village, commission: Commission, reader: Reader, here: 
       <Outcome village={village} commission={commission} reader={reader} here={here}/>
     </div>
   </div>
-  <WholeBook village={village} reader={reader}/>
+  <Appendix village={village} reader={reader}/>
 }
 
 view Cover(number: Number, reader: Reader) {
