@@ -1,4 +1,5 @@
 import test_tabs { css, open_tab }
+import ./playing { open_book, pick, tell }
 
 with test_tabs
 
@@ -24,4 +25,49 @@ test "a commission that no edition earns can't be taken" {
 test "the road ends at the last village" {
   tab = open_tab("/?village=9999")
   expect tab.count(css(".previous")) == 1 and tab.count(css(".next")) == 0
+}
+
+test "a half-told book is waiting on the title page, under its own commission" {
+  tab = open_book("b", 2, commission: "twist")
+  tell(tab, :girl)
+  tab.visit("/")
+  expect tab.texts(css(".bookmark")) == ["At chapter 3"]
+  tab.click(css("h3", text: "The Last-Page Twist"))
+  expect tab.address().ends_with("commission=twist&told=bg&page=3")
+}
+
+test "a commission stays earned in its village, even if the book is then spoiled" {
+  tab = open_book("bbfrr", 6)
+  tell(tab, :builder)
+  pick(tab, :ferryman)
+  tab.click("Let Jory tell it instead")
+  tab.click("Read the review")
+  expect tab.is_visible("Returned")
+  tab.visit("/")
+  expect tab.texts(css(".offer:has(.seal) h3")) == ["Forgive the Builder"]
+  expect tab.count(css(".bookmark")) == 0
+  tab.click("Withymere →")
+  expect tab.count(css(".seal")) == 0
+}
+
+test "reading a friend's winning edition earns nothing" {
+  tab = open_book("bbfrrb", 7)
+  tab.click("Take another commission")
+  expect tab.count(css(".offer")) == 6 and tab.count(css(".seal")) == 0
+}
+
+test "two tabs keep each other's bookmarks" {
+  first = open_book("", 1)
+  second = open_book("b", 2, commission: "elegy")
+  tell(first, :girl)
+  tell(second, :reeve)
+  first.click("Whose Side of the Bridge")
+  expect first.texts(css(".bookmark")) == ["At chapter 2", "At chapter 3"]
+}
+
+test "the game goes on when nothing can be saved" {
+  tab = open_book("", 1)
+  tab.set_storage_full(true)
+  tell(tab, :girl)
+  expect tab.is_disabled("Nell has told it")
 }

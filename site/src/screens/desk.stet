@@ -8,6 +8,7 @@ import ../rules/edition
 import ../rules/narration { narrate }
 import ../rules/story { Chapter, Person }
 import ../rules/village { Village }
+import ../shelf
 import ./chapter { ChapterText }
 import ./foot { Foot }
 import ./witnesses { Witnesses }
@@ -24,7 +25,9 @@ pub view Desk(village: Village, here: Place, chapter: Chapter) {
     edition.reader_of(village, here.edition[..if @is_read { chapter } else { chapter - 1 }])
 
   fn give() {
-    router.step(here.with_narrator(chapter, @narrator).href())
+    next = here.with_narrator(chapter, @narrator)
+    if next.commission is some(commission) { shelf.keep(village, commission, next.edition) }
+    router.step(next.href())
     @picked = none
   }
 

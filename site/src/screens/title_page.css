@@ -39,6 +39,11 @@ h2 { margin: 0; font-size: 2rem; font-weight: 400; line-height: 1.1 }
 .offer:not([href]) { border-style: dashed; opacity: 0.65 }
 h3 { margin: 0; color: var(--red); font-size: 1.2rem }
 
+.marks { position: absolute; top: -0.55rem; right: 0.7rem; display: flex; gap: 0.3rem }
+.marks b { padding: 0.05rem 0.55rem; border-radius: 1rem; color: #fffaf0; font-size: 0.8rem }
+.bookmark { background: var(--pencil) }
+.seal { background: #2f6b45 }
+
 nav { display: grid; grid-template-columns: 1fr auto 1fr; align-items: center; gap: 0.4rem 0.8rem }
 nav p { display: grid; grid-area: 1 / 2; line-height: 1.3; text-align: center }
 nav a { color: var(--red); white-space: nowrap }

@@ -6,6 +6,7 @@ import ../rules/commission { Commission }
 import ../rules/story { Person }
 import ../rules/survey { Survey, edition_count }
 import ../rules/village { Number }
+import ../shelf
 import ../words/briefs
 import ../words/names
 
@@ -48,7 +49,15 @@ pub view TitlePage(number: Number, survey: Survey) {
 }
 
 view Offer(number: Number, commission: Commission, ways: Int) {
-  <a class="offer" href={if ways > 0 { Place { number, commission }.href() }}>
+  live progress = shelf.progress(number, commission)
+  live start = Place {
+    number,
+    commission,
+    edition: @progress.unfinished,
+    page: @progress.unfinished.size + 1,
+  }
+
+  <a class="offer" href={if ways > 0 { @start.href() }}>
     <h3>{briefs.title(commission)}</h3>
     <p>{briefs.pitch(commission)}</p>
     <small class="odds">
@@ -59,6 +68,10 @@ view Offer(number: Number, commission: Commission, ways: Int) {
         " · {ways.with_commas()} of {edition_count.with_commas()} editions"
       }
     </small>
+    <span class="marks">
+      if @start.page > 1 { <b class="bookmark">"At chapter {@start.page}"</b> }
+      if @progress.is_earned { <b class="seal">"✓ Earned"</b> }
+    </span>
   </a>
 }
 
