@@ -68,6 +68,10 @@ main {
   box-shadow: 0 3px 0 #ddd0b4, 0 6px 0 #c4b595, 0 1.2rem 2.5rem #0008;
 }
 
+@media (max-width: 74rem) {
+  :root { --margin-width: 11.5rem }
+}
+
 @media (max-width: 62rem) {
   main { max-width: 48rem; padding-inline: 0.5rem }
   .spread { display: block; background: var(--paper) }

@@ -1,4 +1,4 @@
-import test_tabs { css }
+import test_tabs { css, open_tab }
 import ./playing { open_book, pick, tell }
 
 with test_tabs
@@ -94,8 +94,26 @@ test "the river shows each person's sympathy and suspicion" {
 
   tell(tab, :builder)
   expect tab.texts(css(".sympathy")) == ["+4", "0", "+8", "+1", "−1"]
-  expect tab.texts(css(".suspicion")) == ["2", "0", "4", "13 ← did it", "5"]
+  expect tab.texts(css(".suspicion")) == ["2", "0", "4", "13 ← blamed", "5"]
   expect tab.count(css(".favor")) == 1 and tab.count(css(".person-miller .favor")) == 1
-  expect tab.attribute(css(".person-ferryman .bar"), "width") == "53"
+  expect tab.attribute(css(".person-ferryman .bar"), "width") == "40"
   expect tab.count(css(".person-miller .walker[style*='276px']")) == 1
+}
+
+test "every screen fits a phone" {
+  set_time_limit(120s)
+  tab = open_tab("/")
+  tab.resize(360, 740)
+  expect not tab.overflows_horizontally(css("html"))
+  tab.visit("/?commission=twist&told=bbfbbf&page=1")
+  expect not tab.overflows_horizontally(css("html"))
+  tab.click("The Review")
+  expect not tab.overflows_horizontally(css("html"))
+  tab.click("What really happened (spoilers)")
+  expect not tab.overflows_horizontally(css("html"))
+}
+
+test "clicking about at random breaks nothing" {
+  set_time_limit(120s)
+  open_book("gmrfgm", each(3, 7)).run_random_steps(40)
 }

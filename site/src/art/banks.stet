@@ -38,7 +38,7 @@ view Lane(opinion: Opinion, person: Person) {
   live sympathy = opinion.sympathy(person)
   live suspicion = opinion.suspicion(person)
   live head_x = midstream + @sympathy.clamp(-7, 12) * stride
-  live bar_width = min(@suspicion, 18) * 4 + 1
+  live bar_width = min(@suspicion, 18) * 3 + 1
 
   <g
     class="lane person-{person.name}"
@@ -61,7 +61,7 @@ view Lane(opinion: Opinion, person: Person) {
     <rect class="bar" x="394" y="-6" width={@bar_width} height="12"/>
     <text class="suspicion" x="399" y="4" style.translate="{@bar_width}px">
       "{@suspicion}"
-      if opinion.suspect() == person { <tspan class="accusation">" ← did it"</tspan> }
+      if opinion.suspect() == person { <tspan class="accusation">" ← blamed"</tspan> }
     </text>
   </g>
 }

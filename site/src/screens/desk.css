@@ -11,5 +11,6 @@
 
 @media (max-width: 62rem) {
   .right-page { grid-area: auto }
-  .left-page, .mind { padding-inline: 0.75rem }
+  .left-page { display: contents }
+  .left-page :global(.plate), .mind { padding-inline: 0.75rem }
 }

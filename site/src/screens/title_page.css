@@ -52,5 +52,6 @@ nav a { color: var(--red); white-space: nowrap }
 @media (max-width: 40rem) {
   .spread { margin-top: 0.5rem }
   .front, .offers { padding: 1.5rem 1rem }
+  .cast small { font-size: 0.7rem }
   nav p { grid-area: 1 / 1 / 2 / 4 }
 }

@@ -34,6 +34,16 @@ b { color: var(--person) }
 small { color: var(--faded); font-size: 0.8rem; font-style: italic; font-weight: 400 }
 .loyalties { margin: 0.4rem 0 0; text-align: center }
 
+/* In one column, the faces stay in reach while a draft is being read. */
+@media (max-width: 62rem) {
+  .witnesses { --portrait-size: 2.2rem; padding: 0.4rem 0.75rem; border-radius: 0.4rem; background: var(--paper) }
+  .loyalties { margin-top: 0.1rem; font-size: 0.9rem }
+}
+
+@media (max-width: 62rem) and (min-height: 36rem) {
+  .witnesses { position: sticky; top: 0; z-index: 1 }
+}
+
 @media (max-width: 30rem) {
   small { font-size: 0.68rem }
 }
