@@ -30,6 +30,7 @@ pub view Help(on.close) {
       <li>
         "Is swayed by a narrator’s first two fond passages and first two harsh ones, and then sees through them."
       </li>
+      <li>"Never suspects anyone by less than 0, but remembers a good word that came early."</li>
       <li>"Is surprised by a revelation only the first time that it’s told."</li>
     </ul>
     <button class="primary" on.click={on.close()}>"Back to the book"</button>

@@ -1,6 +1,6 @@
 // What the reader writes in the margin, and says at the end of a chapter.
 import ../rules/reader { Note, Reader }
-import ../rules/story { Person }
+import ../rules/story { Person, Slant }
 import ./script
 
 const confirmations = [
@@ -26,7 +26,22 @@ pub fn remark(reader: Reader, note: Note, position: Int) -> Text {
       "{script.of(scene).note} Though I’ve only {note.narrator.first_name}’s word for it."
     :doubted => "{script.of(scene).note} {doubts[position]}{allowance(note)}"
     :confirmed => confirmations[position]
-    :already_known => "{repetitions[position]} {reader.first_read(scene) else note.chapter}."
+    :already_known => on_repeat(reader, note, position)
+  }
+}
+
+// A scene that's told again moves nobody, but the reader notices if its tone has changed.
+fn on_repeat(reader: Reader, note: Note, position: Int) -> Text {
+  scene = note.passage.scene
+  first = reader.notes.first_where(earlier => earlier.passage.scene == scene) else note
+  name = note.narrator.first_name
+  match if first.passage.slant == note.passage.slant { Slant.plain } else { note.passage.slant } {
+    :own if scene.kind.is_shameful =>
+      "Too late to confess, {name}. I’ve known since chapter {first.chapter}."
+    :own => "So that’s how {name} tells it. I had it from {first.narrator.first_name} in chapter {first.chapter}."
+    :fond => "I read this in chapter {first.chapter}. How much gentler {name} makes it sound."
+    :harsh => "I read this in chapter {first.chapter}, without the vinegar."
+    :plain => "{repetitions[position]} {first.chapter}."
   }
 }
 

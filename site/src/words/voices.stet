@@ -1,7 +1,8 @@
 // How each narrator talks, apart from the scenes that they report.
 import ../rules/story { Chapter, Person }
 
-// An opening has only what the whole village could see: the weather, and the state of the bridge.
+// An opening reports none of the village's scenes. It has only the weather, the state of the
+// bridge, and the narrator's own day.
 pub table opening(narrator: Person, chapter: Chapter) -> Str {
   :builder  | 1 => "We laid the first stone on the ninth of March, in a light wind. The river is ninety feet across. I had been told that the people were the difficult part."
   :builder  | 2 => "By June the piers stood clear of the water, plumb to a quarter inch. I had learned everybody’s name, and nobody had used mine."

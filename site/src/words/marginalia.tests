@@ -1,0 +1,42 @@
+import ../rules/story { Account, Kind, Passage, Scene, Source }
+
+// Nell tells something about Bess in chapter 1, and this is the note on hearing it again.
+fn second_remark(
+  kind: Kind,
+  narrator: Person,
+  slant: Slant,
+  first_source: Source = :witnessed,
+) -> Text {
+  first = Passage {
+    scene: Scene { actor: :miller, kind },
+    happened: 1,
+    source: first_source,
+    slant: :plain,
+  }
+
+  var reader = Reader()
+  reader.read(Account { chapter: 1, narrator: :girl, passages: [first] })
+  reader.read(Account {
+    chapter: 2,
+    narrator,
+    passages: [Passage { ..first, source: :witnessed, slant }],
+  })
+
+  remark(reader, reader.notes[1], 0)
+}
+
+test "the reader says where they first read a scene, and notices a change of tone" {
+  expect second_remark(:omen, :reeve, :plain) == "Yes, I read that in chapter 1."
+  expect second_remark(:omen, :reeve, :harsh) == "I read this in chapter 1, without the vinegar."
+  expect second_remark(:omen, :reeve, :fond)
+    == "I read this in chapter 1. How much gentler Aldous makes it sound."
+  expect second_remark(:omen, :miller, :own)
+    == "So that’s how Bess tells it. I had it from Nell in chapter 1."
+  expect second_remark(:cause, :miller, :own)
+    == "Too late to confess, Bess. I’ve known since chapter 1."
+}
+
+test "a witness settles what was only hearsay" {
+  expect second_remark(:cause, :reeve, :plain, first_source: :told_by(:reeve))
+    == "So that really happened."
+}
