@@ -117,3 +117,17 @@ test "clicking about at random breaks nothing" {
   set_time_limit(120s)
   open_book("gmrfgm", each(3, 7)).run_random_steps(40)
 }
+
+test "the bar of chapters shows who told each, and leads no further than the next" {
+  tab = open_book("gr", 1)
+  expect tab.count(css("nav [aria-label='The First Stone'] .portrait.person-girl")) == 1
+  expect tab.count(css("nav [aria-label='The Piers'] .portrait.person-reeve")) == 1
+  expect tab.count(css("nav .portrait")) == 2 and tab.count(css("nav a[href]")) == 3
+}
+
+test "the reader's face follows the chapter that they've just read" {
+  (told, look) =
+    each(("", "curious"), ("bb", "suspicious"), ("bbb", "moved"), ("bbbb", "astonished"))
+  tab = open_book(told, told.size)
+  expect tab.attribute(css(".reader-face"), "aria-label") == "The reader looks {look}"
+}

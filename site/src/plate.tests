@@ -32,3 +32,11 @@ test "only the narrator's home and the places that they speak of are drawn in fu
   expect tab.count(css(".noticed")) == 2
   expect tab.count(css(".noticed.site-mill, .noticed.site-meadow")) == 2
 }
+
+test "a pin stands over the place where its scene happened, from either bank" {
+  // The ferry is 640 from the left for Maren, so it's 160 from the left for Jory.
+  tab = open_book("bbfbf", 1)
+  expect tab.attribute(css(".plate > .pin", text: "1"), "transform") == "translate(640 190)"
+  tab.click("The Fall")
+  expect tab.attribute(css(".plate > .pin", text: "2"), "transform") == "translate(160 190)"
+}

@@ -61,3 +61,12 @@ test "a commission isn't earned until the book is finished" {
   expect not Commission.mercy.is_earned(Village(1), reader_of(story_so_far[..5]))
   expect Commission.mercy.is_earned(Village(1), reader_of(story_so_far))
 }
+
+test "a rumor of the cause spoils a whitewash, but isn't a witness's word" {
+  scene = Scene { actor: :ferryman, kind: :cause }
+  rumor = Passage { scene, happened: 4, source: :told_by(:builder), slant: :plain }
+  var reader = Reader()
+  reader.read(Account { chapter: 4, narrator: :girl, passages: [rumor] })
+  expect not Term.never_learns_the_cause.is_met(Village(1), reader)
+  expect not Term.believes_the_cause.is_met(Village(1), reader)
+}

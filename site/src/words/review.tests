@@ -35,3 +35,9 @@ test "a reader can forgive someone for what they never did" {
   expect by(reader).headline == "I blame Maren, and I forgive her"
   expect by(reader).paragraphs[0].contains("Nobody ever quite says what brought the bridge down")
 }
+
+test "six surprises earn a star, and a reader who never changes their guess withholds one" {
+  written = by(reader_of(Village(1), [:builder, :builder, :builder, :builder, :builder, :ferryman]))
+  expect written.paragraphs[2].starts_with("It surprised me 7 times. I only ever accused Jory.")
+  expect written.stars == 4
+}
