@@ -201,7 +201,7 @@ pub fn Prop.drawing(self) -> Drawing {
     :knife => Drawing {
       color: "#c3c6c8",
       shape: "M-10 -46 l34 -42 q2 26 -24 50 Z M-9 -45 l7 6 l-16 20 l-7 -6 Z",
-      lines: "M-14 -50 l18 15 M14 -30 v6 M22 -44 v6",
+      lines: "M-14 -50 l18 15",
     }
     :pegs => Drawing {
       color: "#d9b877",
