@@ -1,6 +1,8 @@
-import test_tabs { css, open_tab }
+import test_tabs { BrowserTab, css, open_tab }
 import ./playing { open_book, tell }
 import ./rules/story { Person }
+import ./rules/village { Village }
+import ./words/script
 
 with test_tabs
 
@@ -85,4 +87,25 @@ test "the truth is kept back until it's asked for, and says what the reader miss
 
   tab.click("What happened")
   expect tab.has_text(css("tbody tr:first-child"), "Aldous borrowed from the bridge fund")
+}
+
+// The page runs as JavaScript, and this test as native code, which village.tests has pinned.
+test "a link opens the village that it names, whoever tells it and for whatever commission" {
+  (number, commission, told) = each(
+    (101, "mercy", "bbbbbb"),
+    (101, "twist", "grfmbg"),
+    (4711, "truth", "mmffrr"),
+    (9999, "elegy", "ffffff"),
+  )
+  tab = open_book(told, 7, commission: commission, village: number)
+  tab.click("What really happened (spoilers)")
+  events = Village(number).events
+  expect column(tab, 1) == events.map(event => "{event.chapter}")
+  expect column(tab, 2) == events.map(event => "{script.of(event.scene).gist}")
+  expect column(tab, 3)
+    == events.map(event => event.witnesses.map(person => "{person.first_name}").join(", "))
+}
+
+fn column(tab: BrowserTab, number: Int) -> List<Text> {
+  tab.texts(css("tbody td:nth-child({number}) > span"))
 }

@@ -18,3 +18,17 @@ test "no address skips a chapter" (village: Text, told: Text, page: Int) {
   place = Place.parse(village, "mercy", told, "{page}")
   expect 1 <= place.page <= place.edition.size + 1
 }
+
+test "a link leads back to the place that it was made from" (
+  number: Number,
+  commission: Commission,
+  edition: Edition,
+) {
+  for page in 1..=edition.size + 1 {
+    place = Place { number, commission, edition, page }
+    link = "{place.href()}"
+    ["?village", village, "commission", name, "told", told, "page", leaf] =
+      link.replace("&", "=").split('=').list() else panic("a link has these four parts")
+    expect Place.parse(village, name, told, leaf) == place
+  }
+}

@@ -1,9 +1,9 @@
-// Steps that the page tests share. They play the first village, where Jory is the culprit.
+// Steps that the page tests share. By default they play village 1, where Jory is the culprit.
 import test_tabs { BrowserTab, open_tab }
 import ./rules/story { Person }
 
-pub fn open_book(told: Str, page: Int, commission: Str = "mercy") -> BrowserTab {
-  open_tab("/?village=1&commission={commission}&told={told}&page={page}")
+pub fn open_book(told: Str, page: Int, commission: Str = "mercy", village: Int = 1) -> BrowserTab {
+  open_tab("/?village={village}&commission={commission}&told={told}&page={page}")
 }
 
 pub fn pick(tab: BrowserTab, narrator: Person) {
