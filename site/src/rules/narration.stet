@@ -23,9 +23,18 @@ pub spec fn is_honest(
   }
 }
 
+// Whether the passage is colored as the narrator's loyalties would have it.
+spec fn is_in_character(passage: Passage, village: Village, narrator: Person) -> Bool {
+  actor = passage.scene.actor
+  (passage.slant == :own) == (actor == narrator)
+    and (passage.slant == :fond) == (actor == village.loyalty(narrator).loves)
+    and (passage.slant == :harsh) == (actor == village.loyalty(narrator).resents)
+}
+
 pub fn narrate(village: Village, narrator: Person, chapter: Chapter) -> Account {
   claim result.narrator == narrator and result.chapter == chapter
   claim every passage in result.passages { is_honest(passage, village, narrator, chapter) }
+  claim every passage in result.passages { is_in_character(passage, village, narrator) }
 
   // Nobody gives away what's still to come.
   claim every passage in result.passages { passage.happened <= chapter }

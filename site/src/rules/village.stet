@@ -9,6 +9,10 @@ pub type Number = Int where 1 <= it <= last_number
 
 pub data Loyalty { loves: Person, resents: Person }
 
+spec fn Loyalty.suits(self, person: Person) -> Bool {
+  @loves != person and @resents != person and @loves != @resents
+}
+
 // No other module can write these fields, and nothing here changes a village once it's made.
 pub type Village {
   pub readonly number: Number,
@@ -18,6 +22,8 @@ pub type Village {
   pub readonly events: List<Event>,
   loyalties: [Loyalty; 5],
 }
+  // Everyone loves one neighbor, and resents another.
+  claim every person: Person { @loyalties[Int(person)].suits(person) }
 
 pub fn Village.new(number: Number) -> Village {
   var rng = random.new(number)
@@ -54,7 +60,11 @@ pub fn Village.slant(self, narrator: Person, toward: Person) -> Slant {
   if toward == loyalty.resents { :harsh } else { :plain }
 }
 
-fn shuffled_people(edit rng: Rng) -> List<Person> { rng.sample(Person.all, Person.all.size) }
+fn shuffled_people(edit rng: Rng) -> List<Person> {
+  claim is_permutation(result, Person.all)
+
+  rng.sample(Person.all, Person.all.size)
+}
 
 // What one person does over the year, and in which chapters.
 fn plan_year(deed: Kind, edit rng: Rng) -> List<(Kind, Chapter)> {
@@ -86,10 +96,14 @@ fn stage(scene: Scene, chapter: Chapter, edit rng: Rng) -> Event {
 
 // People stand in a ring, so that each is loved by just one other, and resented by just one.
 fn draw_loyalties(edit rng: Rng) -> [Loyalty; 5] {
+  claim every person: Person { result[Int(person)].suits(person) }
+
   ring = shuffled_people(edit rng)
   grudge = rng.between(2, ring.size - 1)
   var loyalties = [Loyalty { loves: :builder, resents: :builder }; 5]
   for i, person in ring {
+    invariant every done in ring[..i] { loyalties[Int(done)].suits(done) }
+
     loyalties[Int(person)] = Loyalty {
       loves: ring[(i + 1) % ring.size],
       resents: ring[(i + grudge) % ring.size],
