@@ -1,7 +1,7 @@
 // What a witness puts in a chapter: the few things, of those they know, that are most on their
 // mind.
 import ./event { Event }
-import ./story { Account, Chapter, Kind, Passage, Person, Slant }
+import ./story { Account, Chapter, Kind, Passage, Person, Scene, Slant }
 import ./village { Village }
 
 const passages_in_a_chapter = 3
@@ -31,6 +31,23 @@ spec fn is_in_character(passage: Passage, village: Village, narrator: Person) ->
     and (passage.slant == :harsh) == (actor == village.loyalty(narrator).resents)
 }
 
+// People hide their own guilt and grief, a friend's guilt, and an enemy's excuses.
+spec fn would_hide(scene: Scene, village: Village, narrator: Person) -> Bool {
+  loyalty = village.loyalty(narrator)
+  match scene.kind {
+    :cause | :lapse | :cover_up => scene.actor == narrator or scene.actor == loyalty.loves
+    :burden => scene.actor == narrator or scene.actor == loyalty.resents
+    :alibi => scene.actor == loyalty.resents
+    else => false
+  }
+}
+
+// Whether the narrator knows of the event by this chapter, and is willing or sworn to tell it.
+spec fn can_tell(event: Event, village: Village, narrator: Person, chapter: Chapter) -> Bool {
+  event.source_for(narrator, chapter) is not none
+    and (chapter == story.inquest or not would_hide(event.scene, village, narrator))
+}
+
 pub fn narrate(village: Village, narrator: Person, chapter: Chapter) -> Account {
   claim result.narrator == narrator and result.chapter == chapter
   claim every passage in result.passages { is_honest(passage, village, narrator, chapter) }
@@ -38,6 +55,16 @@ pub fn narrate(village: Village, narrator: Person, chapter: Chapter) -> Account 
 
   // Nobody gives away what's still to come.
   claim every passage in result.passages { passage.happened <= chapter }
+
+  // No chapter is empty, and one is short only if the narrator has no more to tell.
+  claim not result.passages.is_empty()
+  claim result.passages.size
+    == min(3, village.events.count(event => can_tell(event, village, narrator, chapter)))
+
+  // Only the oath gets a secret out of someone who would hide it.
+  claim every passage in result.passages {
+    chapter == story.inquest or not would_hide(passage.scene, village, narrator)
+  }
 
   var candidates = village.events.filter_map(event => consider(event, village, narrator, chapter))
   candidates.sort_by(candidate => -candidate.urgency)

@@ -24,6 +24,15 @@ pub type Village {
 }
   // Everyone loves one neighbor, and resents another.
   claim every person: Person { @loyalties[Int(person)].suits(person) }
+  // From the first chapter on, everyone has something to tell.
+  claim every person: Person { has_small_talk(@events, person) }
+
+// Whether the person saw something in the first chapter that nobody has a reason to hide.
+spec fn has_small_talk(events: [Event], person: Person) -> Bool {
+  any event in events {
+    event.chapter == 1 and event.witnesses.has(person) and event.scene.kind is :omen | :kindness
+  }
+}
 
 pub fn Village.new(number: Number) -> Village {
   var rng = random.new(number)
@@ -38,8 +47,13 @@ pub fn Village.new(number: Number) -> Village {
   ]
 
   var events = List<Event>()
-  for (actor, deed) in deeds {
-    for (kind, chapter) in plan_year(deed, edit rng) {
+  for done, (actor, deed) in deeds {
+    invariant every i in 0..done { has_small_talk(events, deeds[i].0) }
+
+    for staged, (kind, chapter) in plan_year(deed, edit rng) {
+      invariant every i in 0..done { has_small_talk(events, deeds[i].0) }
+      invariant staged == 0 or has_small_talk(events, actor)
+
       events.push(stage(Scene { actor, kind }, chapter, edit rng))
     }
   }
@@ -83,6 +97,8 @@ fn plan_year(deed: Kind, edit rng: Rng) -> List<(Kind, Chapter)> {
 
 // Gives a scene its onlookers, and then lets the village gossip about it.
 fn stage(scene: Scene, chapter: Chapter, edit rng: Rng) -> Event {
+  claim result.scene == scene and result.chapter == chapter and result.witnesses.has(scene.actor)
+
   others = Person.all.filter(person => person != scene.actor)
   onlookers = rng.sample(others, if scene.kind.is_revelation { 1 } else { rng.between(1, 2) })
   var event = Event(scene, chapter, onlookers)
