@@ -54,6 +54,11 @@ pub fn Reader.read(edit self, account: Account) {
     @notes[i].narrator == account.narrator and @notes[i].chapter == account.chapter
   }
 
+  claim @notes_on(account.chapter) == old @notes_on(account.chapter) + @notes[old @notes.size..]
+  claim every other: Chapter {
+    other == account.chapter or @notes_on(other) == (old self).notes_on(other)
+  }
+
   claim @narrators == old @narrators + [account.narrator]
   claim every i in 0..old @opinions.size { @opinions[i] == (old @opinions)[i] }
 
