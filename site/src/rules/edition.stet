@@ -64,6 +64,20 @@ pub proof fn no_reading_ahead(village: Village, narrators: [Person], read: Size)
   }
 }
 
+// What was never printed can't sway the reader: two villages whose chapters read alike get the same
+// notes and opinions, whoever is really to blame in each.
+pub proof fn no_reading_between_the_lines(one: Village, other: Village, narrators: [Person]) {
+  require narrators.size <= story.chapter_count
+  require every i in 0..narrators.size {
+    narrate(one, narrators[i], i + 1) == narrate(other, narrators[i], i + 1)
+  }
+  claim reader_of(one, narrators) == reader_of(other, narrators)
+
+  if not narrators.is_empty() {
+    no_reading_between_the_lines(one, other, narrators[..narrators.size - 1])
+  }
+}
+
 // The note beside a printed passage is a surprise exactly when the passage is a revelation that no
 // earlier chapter prints, and that isn't higher up in this one.
 pub proof fn surprised_by_first_printing(

@@ -1,4 +1,6 @@
+import ../rules/edition { reader_of }
 import ../rules/story { Account, Kind, Passage, Scene, Source }
+import ../rules/village { Number, Village }
 
 // Nell tells something about Bess in chapter 1, and this is the note on hearing it again.
 fn second_remark(
@@ -39,4 +41,18 @@ test "the reader says where they first read a scene, and notices a change of ton
 test "a witness settles what was only hearsay" {
   expect second_remark(:cause, :reeve, :plain, first_source: :told_by(:reeve))
     == "So that really happened."
+}
+
+// The finished edition writes every margin from the reader who has read all six chapters.
+test "a remark in the finished book is the one that the reader made at the time" (
+  number: Number,
+  narrators: [Person; 6],
+  chapter: story.Chapter,
+) {
+  village = Village(number)
+  finished = reader_of(village, narrators)
+  at_the_time = reader_of(village, narrators[..chapter])
+  for position, note in at_the_time.notes_on(chapter) {
+    expect remark(finished, note, position) == remark(at_the_time, note, position)
+  }
 }

@@ -12,6 +12,10 @@ test "a review cites only scenes that the reader has read" (
     for kind in Kind.all {
       scene = Scene { actor, kind }
       expect reader.knows(scene) or not text.contains(script.of(scene).gist)
+      for chapter in 1..=6 {
+        expect reader.notes_on(chapter).any(note => note.passage.scene == scene)
+          or not text.contains("chapter {chapter}, where we learn that {script.of(scene).gist}")
+      }
     }
   }
 }
