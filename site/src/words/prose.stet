@@ -13,6 +13,13 @@ pub fn Paragraph.text(self) -> Text { "{@lead} {@body} {@aside}".trim() }
 pub fn opening(account: Account) -> Text { voices.opening(account.narrator, account.chapter) }
 
 pub fn paragraph(account: Account, position: Int) -> Paragraph {
+  require 0 <= position < account.passages.size
+
+  // Hearsay always names the person that it came from.
+  claim if account.passages[position].source is :told_by(teller) {
+    result.lead.contains(teller.first_name)
+  }
+
   passage = account.passages[position]
   words = script.of(passage.scene)
   Paragraph {

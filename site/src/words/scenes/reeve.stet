@@ -80,7 +80,7 @@ pub fn scene(kind: Kind) -> Script {
       gist: "Aldous lays down his chain",
       told: "Aldous Crane paid for Wil’s burying, and walked behind the coffin bareheaded. Afterward he hung his chain of office on the chapel gate and went home without it.",
       own: "I met the cost of Wil’s funeral. Afterward I left my chain of office on the chapel gate. I find that I still put up a hand to straighten it.",
-      fond: "He looked so small without it. I wanted to give him my arm.",
+      fond: "He is so small without it. Somebody should give him an arm.",
       harsh: "Where everyone would be sure to see it.",
       note: "That cost him more than the money did.",
     }
