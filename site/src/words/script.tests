@@ -1,4 +1,5 @@
 import ../rules/story { Kind, Person }
+import ./phrases { people_in, words_of }
 
 fn Script.all_words(self) -> Text { "{@gist} {@told} {@own} {@fond} {@harsh} {@note}" }
 
@@ -8,6 +9,7 @@ test "a scene names its actor, and none of the other four" {
       words = of(Scene { actor, kind })
       expect words.gist.contains(actor.first_name) and words.told.contains(actor.first_name)
       expect Person.all.filter(person => words.all_words().contains(person.first_name)) == [actor]
+      expect people_in(words.all_words()) == [actor]
     }
   }
 }
@@ -31,10 +33,7 @@ test "a scene that can be told before the fall doesn't give the fall away" {
   }
 }
 
-fn long_words(text: Str) -> List<Text> {
-  letters = text.lower_ascii().bytes.map(c => if c is 'a'..='z' { c } else { ' ' }).utf8_lossy()
-  letters.split(' ').list().filter(word => word.size >= 5).map(word => "{word}")
-}
+fn long_words(text: Str) -> List<Text> { words_of(text).filter(word => word.size >= 5) }
 
 test "the reader's note quotes no detail that only one telling of the scene has" {
   var strays = List<Text>()

@@ -53,9 +53,9 @@ pub fn scene(kind: Kind) -> Script {
       note: "Reckless. Not fatal, I think. But reckless.",
     }
     :alibi => Script {
-      gist: "Maren burned a cheap design and paid for a better",
-      told: "Those drawings Maren Holt burned were the cheap design the parish had voted for. She had quietly built the piers a yard deeper, and paid for the stone out of her own fee.",
-      own: "The drawings I burned were the cheap design the parish had voted for. I built the piers a yard deeper than I was asked to, and paid for the stone out of my fee.",
+      gist: "Maren scrapped a cheap design and paid for a better",
+      told: "The parish had voted for a cheap design, and Maren Holt had no use for the drawings of it. She had quietly built the piers a yard deeper, and paid for the stone out of her own fee.",
+      own: "The parish had voted for a cheap design, and I had no use for the drawings of it. I built the piers a yard deeper than I was asked to, and paid for the stone out of my fee.",
       fond: "I never needed telling. But I am glad to be able to say it.",
       harsh: "So she was thorough. It does not make her pleasant.",
       note: "So she built it better than she had to.",

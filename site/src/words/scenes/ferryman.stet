@@ -54,8 +54,8 @@ pub fn scene(kind: Kind) -> Script {
     }
     :alibi => Script {
       gist: "Jory was clearing driftwood from the piers",
-      told: "All those nights under the arch with his iron bar, Jory Pike was levering driftwood off the piers before it could dam the river. There is a stack behind his hut as high as the roof.",
-      own: "Driftwood. That is what the bar was for, those nights. It jams on the piers and dams the river. I hate that bridge, but I can’t watch a thing be kept badly.",
+      told: "Jory Pike keeps an iron bar for levering driftwood off the piers, before it can dam the river. There is a stack behind his hut as high as the roof.",
+      own: "Driftwood. That is what I keep an iron bar for. It jams on the piers and dams the river. I hate that bridge, but I can’t watch a thing be kept badly.",
       fond: "Nursing the very thing that was to ruin him. That is Jory.",
       harsh: "He got a winter’s firewood out of it.",
       note: "He was looking after it! Of all people.",

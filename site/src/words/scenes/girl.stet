@@ -54,8 +54,8 @@ pub fn scene(kind: Kind) -> Script {
     }
     :alibi => Script {
       gist: "Nell was mending the log boom",
-      told: "Nell Tanner took that knife to the log boom to cut willow. She had noticed the great rope fraying, and when no one would listen she bound it up herself. Her binding held.",
-      own: "I had the knife at the boom for cutting willow. The big rope was fraying and nobody listens, so I bound it up myself, like a basket. It held, too.",
+      told: "Nell Tanner had noticed the great rope fraying at the log boom. When no one would listen, she took a knife to the willow and bound the rope up herself. Her binding held.",
+      own: "The big rope at the log boom was fraying and nobody listens, so I cut some willow with a knife and bound it up myself, like a basket. It held, too.",
       fond: "The only one of us with her eyes open.",
       harsh: "She will be unbearable about it.",
       note: "She was mending it! Somebody listen to this child.",

@@ -54,8 +54,8 @@ pub fn scene(kind: Kind) -> Script {
     }
     :alibi => Script {
       gist: "Bess drowned her barley to spare the bridge",
-      told: "What Bess Garrow dug, those nights at the sluice, was a ditch to lead the floodwater away from the bridge. When the rain came it worked. It drowned her whole field of barley.",
-      own: "What I dug at the sluice was a ditch, to take the flood away from their blessed bridge. It had to go somewhere, so it went on my barley. Don’t thank me.",
+      told: "Bess Garrow had dug a ditch from her sluice, all by herself, to lead the floodwater away from the bridge. When the rain came it worked. It drowned her whole field of barley.",
+      own: "I dug a ditch from my sluice, to take the flood away from their blessed bridge. It had to go somewhere, so it went on my barley. Don’t thank me.",
       fond: "A year’s crop, for a thing she never even wanted.",
       harsh: "And we shall hear about that barley until we die.",
       note: "Her own barley, for that bridge. Well, well.",

@@ -54,8 +54,8 @@ pub fn scene(kind: Kind) -> Script {
     }
     :alibi => Script {
       gist: "Aldous filled the chest with his own silver",
-      told: "The night Aldous Crane took the bridge chest away, it was empty. He brought it back full. He had sold his mother’s silver so that the masons should not know the parish had run out.",
-      own: "When I took the bridge chest away that night, it was empty, and when I returned it, it was not. One does not need so many spoons. I should prefer the masons not to know.",
+      told: "The bridge fund’s chest was empty, and Aldous Crane had filled it in secret. He had sold his mother’s silver so that the masons should not know the parish had run out.",
+      own: "The bridge fund’s chest was empty, and I saw to it, privately, that it ceased to be. One does not need so many silver spoons. I should prefer the masons not to know.",
       fond: "He eats with a horn spoon now, and holds it like a duke.",
       harsh: "Pride, of course. But the money was good.",
       note: "He was putting money IN. Well!",
