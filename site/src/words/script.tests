@@ -35,18 +35,38 @@ test "a scene that can be told before the fall doesn't give the fall away" {
 
 fn long_words(text: Str) -> List<Text> { words_of(text).filter(word => word.size >= 5) }
 
-test "the reader's note quotes no detail that only one telling of the scene has" {
+// The words in this part of each script that one telling of the scene has, and the other lacks.
+fn one_sided(part: fn(Script) -> Literal) -> List<Text> {
   var strays = List<Text>()
   for actor in Person.all {
     for kind in Kind.all {
       words = of(Scene { actor, kind })
       told = words.told.lower_ascii()
       own = "{actor.first_name} {actor.surname}: {words.own}".lower_ascii()
-      for word in long_words(words.note) {
+      for word in long_words(part(words)) {
         if told.contains(word) != own.contains(word) { strays.push("{words.gist}: {word}") }
       }
     }
   }
 
-  expect strays == []
+  strays
+}
+
+test "the reader's note quotes no detail that only one telling of the scene has" {
+  expect one_sided(words => words.note) == []
+}
+
+// The review cites a scene by its gist, whichever telling the reader got.
+test "a gist has no detail that only one telling of the scene has" {
+  // For each of these, the other telling says the same thing in other words.
+  expect one_sided(words => words.gist) == [
+    "Maren passed a pier that stood on clay: stood",
+    "Maren struck the props early: struck",
+    "Aldous filled the chest with his own silver: filled",
+    "Bess drowned her barley to spare the bridge: drowned",
+    "Jory is going blind: blind",
+    "Jory prised stones out of the pier: prised",
+    "Nell hides, and fetches nobody: nobody",
+    "Nell floats a candle every night: night",
+  ]
 }

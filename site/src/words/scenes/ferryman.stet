@@ -47,7 +47,7 @@ pub fn scene(kind: Kind) -> Script {
     :lapse => Script {
       gist: "Jory slept through his watch on the river",
       told: "Jory Pike was paid a shilling to watch the river gauge through the first night of the rain. He drank the shilling, slept, and made up the figures. As it happened, they were nearly right.",
-      own: "They gave me a shilling to watch the gauge. I drank it, and made up the figures. They were near enough right. That was luck, and I know it.",
+      own: "They gave me a shilling to watch the river gauge. I drank it, slept through, and made up the figures. They were near enough right. That was luck, and I know it.",
       fond: "His guess is better than another man’s measuring.",
       harsh: "As it happened. There is his whole character.",
       note: "No harm done, but no thanks to him.",
