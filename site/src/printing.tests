@@ -1,0 +1,90 @@
+// The proofs end at an account and a reader. These tests read back what the page makes of them.
+import test_tabs { BrowserTab, css }
+import ./art/staging
+import ./playing { open_book, pick }
+import ./rules/narration { narrate }
+import ./rules/story { Account, Person, Scene }
+import ./rules/village { Village }
+import ./words/prose
+import ./words/script
+import ./words/voices
+
+with test_tabs
+
+// A chapter's heading and its opening come before its first passage.
+fn line_of(position: Int) -> Text { ".chapter > .line:nth-child({position + 3})" }
+
+fn expect_prose(tab: BrowserTab, account: Account) {
+  expect tab.texts(css(".opening")) == [voices.opening(account.narrator, account.chapter)]
+  expect tab.texts(css(".passage"))
+    == List.filled_by(account.passages.size, position => prose.paragraph(account, position).text())
+}
+
+fn expect_drawing(tab: BrowserTab, account: Account) {
+  expect tab.count(css(".vignette")) == account.passages.size
+  for position, passage in account.passages {
+    // Each passage draws a pin, and then its vignette.
+    vignette = ".plate > g:nth-of-type({2 * position + 2}) > .vignette"
+    figure = "{vignette}.person-{passage.scene.actor.name}.slant-{passage.slant.name}"
+    expect tab.attribute(css("{figure} .prop"), "data-prop") == staging.prop(passage.scene).name
+    match passage.source {
+      :witnessed => expect tab.count(css("{vignette}.hearsay, {vignette} .teller")) == 0
+      :told_by(teller) =>
+        expect tab.attribute(css("{vignette}.hearsay .teller"), "data-teller") == teller.name
+    }
+  }
+}
+
+fn expect_slips(tab: BrowserTab, account: Account) {
+  for position, passage in account.passages {
+    standing = match passage.source {
+      :told_by(_) => "Hearsay"
+      :witnessed if passage.scene.actor == account.narrator => "Own word"
+      :witnessed => "Eyewitness"
+    }
+
+    expect tab.has_text(css("{line_of(position)} .standing"), standing)
+    expect tab.texts(css("{line_of(position)} .gist")) == [script.of(passage.scene).gist]
+  }
+}
+
+test "each of a village's thirty drafts prints and draws its account, and tells the reader nothing" {
+  set_time_limit(120s)
+  (number, chapter) = (each(671, 9999), each(1..=6))
+  tab = open_book("gmrfb".first_bytes(chapter - 1), chapter, village: number)
+  mind = css(".verdict, .sympathy, .suspicion, .brief li")
+  unmoved = tab.texts(mind)
+  for narrator in Person.all {
+    pick(tab, narrator)
+    account = narrate(Village(number), narrator, chapter)
+    expect_prose(tab, account)
+    expect_drawing(tab, account)
+    expect_slips(tab, account)
+    expect tab.texts(mind) == unmoved and tab.count(css(".note")) == 0
+  }
+}
+
+test "a surprise stands beside each revelation's first printing, on the desk and in the edition" {
+  set_time_limit(120s)
+  number = each(2, 671, 9999)
+  tab = open_book("gmmrfm", 1, village: number)
+  var printed = List<Scene>(), lines = List<Text>()
+  for i, narrator in [Person.girl, :miller, :miller, :reeve, :ferryman, :miller] {
+    account = narrate(Village(number), narrator, i + 1)
+    expect_prose(tab, account)
+    for position, passage in account.passages {
+      is_surprise = passage.scene.kind.is_revelation and not printed.has(passage.scene)
+      expect tab.count(css("{line_of(position)} .surprise")) == if is_surprise { 1 } else { 0 }
+      printed.push(passage.scene)
+    }
+
+    lines.append(tab.texts(css(".chapter > .line")))
+    tab.click(if account.chapter < 6 { "Next chapter" } else { "Read the review" })
+  }
+
+  expect tab.texts(css(".chapter > .line")) == lines
+
+  // Each of these books does repeat a revelation.
+  revelations = printed.filter(scene => scene.kind.is_revelation)
+  expect Set.of(revelations).size < revelations.size
+}
