@@ -1,3 +1,4 @@
+import ../fingerprints { fingerprint }
 import ./village { Number }
 
 fn reports(account: Account, actor: Person, kind: Kind) -> Bool {
@@ -64,4 +65,29 @@ test "nobody makes excuses for an enemy before the inquest" (number: Number, nar
     account = narrate(village, narrator, chapter)
     expect not reports(account, enemy, :alibi) and not reports(account, enemy, :burden)
   }
+}
+
+// The claims don't say which three things a narrator picks, or in what order, but a link relies on
+// it.
+test "every draft of every village has the passages that it had when links were first shared" {
+  set_time_limit(120s)
+  var fingerprints = Text()
+  for number in 1..=9999 { fingerprints.add(fingerprint(all_drafts(Village(number)))) }
+  expect fingerprint(fingerprints) == "2e9e138aca25"
+}
+
+fn all_drafts(village: Village) -> Text {
+  var drafts = Text()
+  for narrator in Person.all {
+    for chapter in 1..=6 {
+      for passage in narrate(village, narrator, chapter).passages {
+        source = if passage.source is :told_by(teller) { teller.name } else { "seen" }
+        drafts.add("{passage.scene.actor.name} {passage.scene.kind.name} {source}, ")
+      }
+
+      drafts.add("\n")
+    }
+  }
+
+  drafts
 }

@@ -45,7 +45,7 @@ pub fn scene(kind: Kind) -> Script {
       note: "Two hundred trunks. Not her. Please, not her.",
     }
     :lapse => Script {
-      gist: "Nell moved the surveyor’s pegs",
+      gist: "Nell moved the masons’ pegs",
       told: "Nell Tanner pulled up the masons’ marking pegs to make a goose pen, and stuck them back by guess. That is why the road meets the bridge a little crooked. It did no other harm.",
       own: "I took the masons’ pegs for a goose pen, and put them back where I thought. It made the road crooked. They say that is all it did. I asked four times.",
       fond: "It was a very good goose pen.",

@@ -1,0 +1,41 @@
+// A list of phrases can't catch every way to put something, so these fingerprints record which
+// words have been read against the rules. If one stops matching, read the sentences that changed,
+// and copy in the new fingerprint once you can answer no to each of these:
+// - Could it be printed of hearsay, and yet say that the narrator was there?
+// - Does it know anything from after the first chapter that can print it (see spoilers.tests)?
+// - Does it give away a scene other than its own?
+// - Does the note or the gist have a fact that one of the two tellings lacks?
+import ../fingerprints { fingerprint }
+import ../rules/story { Kind, Person, Scene }
+import ./script
+import ./voices
+
+fn scenes_of(actor: Person) -> Text {
+  var lines = List<Text>()
+  for kind in Kind.all {
+    words = script.of(Scene { actor, kind })
+    for line in [words.gist, words.told, words.own, words.fond, words.harsh, words.note] {
+      lines.push(line)
+    }
+  }
+
+  lines.join("\n")
+}
+
+fn voice_of(narrator: Person) -> Text {
+  var lines = List.filled_by(6, i => "{voices.opening(narrator, i + 1)}")
+  for line in voices.seeing(narrator) { lines.push(line) }
+  lines.extend(voices.hearing(narrator, "someone"))
+  lines.extend(voices.recalling(narrator, "then"))
+  lines.join("\n")
+}
+
+test "each person's scenes have been proofread since they last changed" {
+  expect Person.all.map(actor => fingerprint(scenes_of(actor)))
+    == ["fe1d74fadeea", "d9cb48e846c8", "cc9d8a9450c6", "3cc31e013428", "1e0641c7ad56"]
+}
+
+test "each narrator's voice has been proofread since it last changed" {
+  expect Person.all.map(narrator => fingerprint(voice_of(narrator)))
+    == ["2ae1dd6d35d8", "287ae030263d", "a0d8705e2066", "ca18ab450e77", "07d9422bc770"]
+}
