@@ -58,6 +58,13 @@ test "the finished edition has every chapter as it was told, on the page and in 
   for shown in tab.texts(css(".opening, .passage, .remark, .judgment")) {
     expect file.body.contains(shown)
   }
+
+  // Each remark follows its own paragraph, so the reader never seems to know what's next.
+  var read_to = 0
+  for shown in tab.texts(css(".opening, .passage, .remark")) {
+    gap = file.body[read_to..].find_bytes(shown) else panic("this is out of order: {shown}")
+    read_to += gap + shown.size
+  }
 }
 
 test "a copied link opens the same edition for someone else" {

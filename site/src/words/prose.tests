@@ -109,3 +109,17 @@ fn without_speech(text: Str) -> Text {
   (before, some(rest)) = text.cut_text("“") else return text
   before + without_speech(rest.cut_text("”").1 else panic("a quotation is never closed"))
 }
+
+test "only a scene's actor says I, and hearsay is colored just as what was seen" {
+  words = script.of(Scene { actor: :girl, kind: :kindness })
+  source = each(Source.witnessed, Source.told_by(:miller))
+  (slant, body, aside) = each(
+    (Slant.own, "{words.own}", ""),
+    (Slant.fond, "{words.told}", "{words.fond}"),
+    (Slant.plain, "{words.told}", ""),
+    (Slant.harsh, "{words.told}", "{words.harsh}"),
+  )
+  for printed in in_each_place(each(Person.all), 6, 1, source, slant) {
+    expect printed.body == body and printed.aside == aside
+  }
+}
