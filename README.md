@@ -18,42 +18,69 @@ It's written in Stet, whose pages are experimental. It has been tried only in Ch
 
 ## The rules that it keeps
 
-The proofs are about the code in site/src/rules, for calls that return.
+The proofs hold for every village and edition, for calls that return. They're about *passages*: which
+scene is told, how the narrator knows of it, and in what tone. They stop short of what the
+hand-written sentences mean, and of what the page draws.
 
-**A narrator reports only what they witnessed, or had been told by that chapter.** It's proved that
-every passage that's narrated or read is of a real event that has already happened, and that the
-narrator knew it by then in the way that the passage says. It's also proved that every rumor leads
-back to a witness. Which of those events they pick, that they always have one to tell, and how their
-loyalties color it are only tested.
+**A narrator reports only what they witnessed, or had been told by that chapter.**
+- Proved: every passage is of a real event that has already happened, which the narrator knew by
+  then in the way that the passage says. Every rumor leads back to a witness, and the words that
+  introduce hearsay name its teller.
+- Proved: no chapter is empty, and each has three passages unless the narrator has fewer things that
+  they'd tell. A passage is fond or harsh exactly when the narrator loves or resents its actor. Until
+  the inquest, nobody tells their own guilt or grief, a friend's guilt, or an enemy's grief or alibi.
+- Only tested: which things a narrator picks, in what order, and that they pick none twice.
 
-**The reader judges solely from chapters already read.** It's proved that the notes and opinions on
-an edition's first chapters are those of a reader who never saw the rest. The reader's code is given
-only the printed chapters, and never the village. It's only tested that looking at a draft tells the
-reader nothing, and that the review cites only what was read.
+**The reader judges solely from chapters already read.**
+- Proved: the reader makes one note on each passage of each chapter, in order, and knows those scenes
+  and no others. The notes and opinions on an edition's first chapters are those of a reader who
+  never saw the rest. Two villages whose chapters read alike get the same notes and opinions.
+- Only tested: how much each passage moves the reader, that looking at a draft tells them nothing,
+  that their remarks in the finished book have no hindsight, and that the review cites only what was
+  read.
 
-**A revelation is a surprise once, and only if no earlier chapter disclosed it.** It's proved that
-the reader makes one note on each passage that they're given, that a note is a surprise exactly when
-it's on a revelation that no earlier note was on, and so that no scene surprises twice. That the
-reader is given each chapter whole is only tested.
+**A revelation is a surprise once, and only if no earlier chapter disclosed it.**
+- Proved: the note on a passage is a surprise exactly when the passage is a revelation that's in no
+  earlier chapter of the edition, and not higher up in its own. So no scene surprises twice.
+- Only tested: that the page puts "Surprise!" beside that passage, and that no other scene's words
+  have let the secret out.
 
-**The events never change.** A village is made from its number alone, and the compiler lets no other
-module write to it. That the same number gives the same village is tested.
+**The events never change.**
+- The compiler sees to it that no other module writes to a village.
+- Only tested: all 9,999 villages, and each one's thirty drafts, match fingerprints of what was first
+  published. Links are tested to lead back to the place that they were made from, and the page to
+  open the village that's named, on a few numbers.
 
-The reader's scores, the commissions, the counts of winning editions, the hints, saving, and all
-that the page draws are only tested. The sentences are written by hand, so no proof says that one
-keeps to its scene. Tests check that no scene names a second witness, and look for words that give the
-fall away early, or that the reader quotes from a telling that they didn't get.
+**The sentences** are tested, in every wording, against lists of phrases in site/src/words:
+
+| Tests | What they look for |
+|-|-|
+| prose.tests | Hearsay that's put as something seen, or the other way about |
+| spoilers.tests | An opening, a paragraph or a note that speaks of a later chapter |
+| telltales.tests | An opening, or one scene's words, that give another scene away |
+| script.tests | A second witness's name, or a note or gist with a detail that one telling lacks |
+| manuscript.tests | Spoilers and telltales in whole books, with their margins |
+
+A paraphrase can get past any list. So proofread.tests fails whenever a scene's or a narrator's
+sentences change, and says what to read them for before you record the new fingerprint.
+
+The commissions, the counts of winning editions, the hints, saving, and all that the page draws are
+only tested. printing.tests reads back the prose and the drawing of every draft of two villages.
 
 ## Choices that the brief left open
 
 - The revelations are a private grief, the true cause, a lesser lapse, an alibi and a cover-up.
   Hearsay discloses one, so a witness who confirms it later is no surprise.
-- Narrators leave things out and add their opinions, but never invent an event.
+- Narrators leave things out and add their opinions, but never invent an event. The weather, the
+  state of the bridge and Wil's death are common knowledge once they've happened.
+- The reader has seen the cover, so knows from the start that the bridge falls, and may look for
+  someone to blame before chapter 5.
+- An alibi explains an errand without retelling it, since its narrator may not know of the errand.
 - The page reads all 15,625 editions of a village, which takes about a third of a second, and
   doesn't offer a commission that none of them earns.
 - The edition is kept in the address. The browser's storage has only the commissions that were
   earned and the books left half told. A change to how villages are generated would change what old
-  links show.
+  links show, so the tests refuse one.
 
 ## The code
 

@@ -71,6 +71,7 @@ pub proof fn no_reading_between_the_lines(one: Village, other: Village, narrator
   require every i in 0..narrators.size {
     narrate(one, narrators[i], i + 1) == narrate(other, narrators[i], i + 1)
   }
+
   claim reader_of(one, narrators) == reader_of(other, narrators)
 
   if not narrators.is_empty() {
