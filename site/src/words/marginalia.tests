@@ -56,3 +56,8 @@ test "a remark in the finished book is the one that the reader made at the time"
     expect remark(finished, note, position) == remark(at_the_time, note, position)
   }
 }
+
+test "the reader doesn't say who did it before they've read that anything was done" {
+  reader = reader_of(Village(1), [:builder, :builder, :ferryman, :builder])
+  expect verdict(reader).starts_with("Never mind Maren. It’s Jory who worries me.")
+}
