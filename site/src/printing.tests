@@ -7,6 +7,7 @@ import ./rules/story { Account, Person, Scene }
 import ./rules/village { Village }
 import ./words/prose
 import ./words/script
+import ./words/spoilers { spoilers }
 import ./words/voices
 
 with test_tabs
@@ -87,4 +88,11 @@ test "a surprise stands beside each revelation's first printing, on the desk and
   // Each of these books does repeat a revelation.
   revelations = printed.filter(scene => scene.kind.is_revelation)
   expect Set.of(revelations).size < revelations.size
+}
+
+test "nothing that the page shows of the reader's mind knows of a later chapter" {
+  (number, chapter) = (each(1, 671, 9999), each(1..=5))
+  tab = open_book("bbfbgm", chapter, village: number)
+  mind = tab.texts(css(".note, .verdict, .banks text"))
+  expect mind.size > 15 and spoilers(mind.join(" "), chapter) == []
 }

@@ -9,12 +9,12 @@ import ./script
 import ./voices
 
 // What nobody can speak of until this chapter.
-table news_of(chapter: Chapter) -> Str {
+table news_of(chapter: Chapter) -> Text {
   1    => "march"
   2    => "june, midsummer"
   3    => "september, closed the arch, arch was closed"
   4    => "rain, rains, rained, storm, flooded, floodwater, river rose, rising river"
-  5    => of_the_fall
+  5    => "{of_the_fall}, {of_blame}"
   else => of_the_inquest
 }
 
@@ -23,6 +23,12 @@ const of_the_fall = """
   bridge came down, it came down, would come down, bridge gone, ruins, rubble, wreck, tragedy,
   disaster, died, death, killed, would drown, wil drowned, poor wil, doomed, dreamed, little did,
   nobody knew, none of us knew, not know then, had i known, had we known, hindsight, looking back
+  """
+
+// These take it for granted that there's something to answer for.
+const of_blame = """
+  blame, blames, blamed, culprit, guilty, motive, accuse, accused, who did it, not her, not him,
+  it was maren, it was aldous, it was bess, it was jory, it was nell
   """
 
 const of_the_inquest = """
