@@ -73,8 +73,8 @@ only tested. printing.tests reads back the prose and the drawing of every draft 
   Hearsay discloses one, so a witness who confirms it later is no surprise.
 - Narrators leave things out and add their opinions, but never invent an event. The weather, the
   state of the bridge and Wil's death are common knowledge once they've happened.
-- The reader has seen the cover, so knows from the start that the bridge falls, and may look for
-  someone to blame before chapter 5.
+- The reader first learns of the fall in chapter 5. Until then they have misgivings and watch a
+  suspect, but blame nobody.
 - An alibi explains an errand without retelling it, since its narrator may not know of the errand.
 - The page reads all 15,625 editions of a village, which takes about a third of a second, and
   doesn't offer a commission that none of them earns.

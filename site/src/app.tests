@@ -14,7 +14,9 @@ test "each witness has their own draft of a chapter" {
 
 test "the reader learns nothing from drafts that are only looked at" {
   tab = open_book("bbm", 4)
-  undecided: List<Text> = ["I can’t say who’s to blame. I was on Maren’s side, and now I’m torn."]
+  undecided: List<Text> = [
+    "I can’t say who worries me most. I was on Maren’s side, and now I’m torn.",
+  ]
   expect tab.is_visible("Jory prised stones out of the pier")
   expect tab.texts(css(".verdict")) == undecided and tab.count(css(".note")) == 0
   expect tab.is_disabled("Next chapter")
@@ -94,10 +96,18 @@ test "the river shows each person's sympathy and suspicion" {
 
   tell(tab, :builder)
   expect tab.texts(css(".sympathy")) == ["+4", "0", "+8", "+1", "−1"]
-  expect tab.texts(css(".suspicion")) == ["2", "0", "4", "13 ← blamed", "5"]
+  expect tab.texts(css(".suspicion")) == ["2", "0", "4", "13 ← watched", "5"]
   expect tab.count(css(".favor")) == 1 and tab.count(css(".person-miller .favor")) == 1
   expect tab.attribute(css(".person-ferryman .bar"), "width") == "40"
   expect tab.count(css(".person-miller .walker[style*='276px']")) == 1
+}
+
+test "a suspect is watched until the reader has read of the fall, and blamed from then on" {
+  tab = open_book("bbmb", 5)
+  expect tab.texts(css(".person-ferryman .accusation")) == ["← watched"]
+  tell(tab, :builder)
+  expect tab.texts(css(".person-ferryman .accusation")) == ["← blamed"]
+  expect tab.has_text(css(".verdict"), "I still think it was Jory.")
 }
 
 test "every screen fits a phone" {

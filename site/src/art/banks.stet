@@ -1,6 +1,7 @@
 // The reader's mind as a river. People cross toward the reader's bank as they win sympathy, and
 // beside each is a bar of the suspicion that they're under.
 import ../rules/opinion { Opinion }
+import ../rules/reader { Reader }
 import ../rules/story { Person }
 import ../words/marginalia
 import ./people { Head }
@@ -12,7 +13,9 @@ const lane_height = 29
 // The river ends just short of the sympathy that it takes for the reader to care.
 const half_river = opinion.conviction * stride - stride / 2
 
-pub view Banks(opinion: Opinion) {
+pub view Banks(reader: Reader) {
+  live suspect_label = if reader.knows_of_the_fall() { "blamed" } else { "watched" }
+
   <svg class="banks" viewBox="0 0 540 172" role="list" aria-label="What the reader thinks">
     <rect class="far-bank" x="58" y="22" width={midstream - 58} height="148" rx="6"/>
     <rect class="near-bank" x={midstream} y="22" width="204" height="148" rx="6"/>
@@ -27,14 +30,14 @@ pub view Banks(opinion: Opinion) {
     </g>
     for row, person in Person.all key row {
       <g transform="translate(0 {39 + row * lane_height})">
-        <Lane opinion={opinion} person={person}/>
+        <Lane opinion={reader.opinion()} person={person} suspect_label={@suspect_label}/>
       </g>
     }
   </svg>
 }
 
 // A head or a bar stops at the edge of the picture, but the number beside it is always exact.
-view Lane(opinion: Opinion, person: Person) {
+view Lane(opinion: Opinion, person: Person, suspect_label: Str) {
   live sympathy = opinion.sympathy(person)
   live suspicion = opinion.suspicion(person)
   live head_x = midstream + @sympathy.clamp(-7, 12) * stride
@@ -61,7 +64,7 @@ view Lane(opinion: Opinion, person: Person) {
     <rect class="bar" x="394" y="-6" width={@bar_width} height="12"/>
     <text class="suspicion" x="399" y="4" style.translate="{@bar_width}px">
       "{@suspicion}"
-      if opinion.suspect() == person { <tspan class="accusation">" ← blamed"</tspan> }
+      if opinion.suspect() == person { <tspan class="accusation">" ← {suspect_label}"</tspan> }
     </text>
   </g>
 }

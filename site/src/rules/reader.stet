@@ -88,6 +88,10 @@ pub fn Reader.notes_on(self, chapter: Int) -> List<Note> {
 
 pub fn Reader.knows(self, scene: Scene) -> Bool { @notes.any(note => note.passage.scene == scene) }
 
+// Whoever tells that night's chapter opens it with the fall. Until then there's nothing to blame
+// anyone for.
+pub fn Reader.knows_of_the_fall(self) -> Bool { @narrators.size >= story.night_of_the_fall }
+
 pub fn Reader.first_read(self, scene: Scene) -> Chapter? {
   @notes.first_where(note => note.passage.scene == scene)?.chapter
 }

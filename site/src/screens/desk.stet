@@ -42,6 +42,6 @@ pub view Desk(village: Village, here: Place, chapter: Chapter) {
       </tabs.Panel>
       <Foot reader={@reader} here={here} chapter={chapter} narrator={@narrator} on.give={give()}/>
     </div>
-    <div class="mind"><Banks opinion={@reader.opinion()}/></div>
+    <div class="mind"><Banks reader={@reader}/></div>
   </div>
 }

@@ -16,7 +16,7 @@ pub view Ending(village: Village, commission: Commission, reader: Reader, here: 
   <div class="spread">
     <div class="shelf">
       <Cover number={village.number} reader={reader}/>
-      <Banks opinion={reader.opinion()}/>
+      <Banks reader={reader}/>
     </div>
     <div class="notice">
       <ReadersReview reader={reader}/>

@@ -21,7 +21,7 @@ pub view Help(on.close) {
     <h3>"The reader"</h3>
     <ul>
       <li>
-        "Blames the most suspected person, and sides with the best liked. Either takes at least 3, and no tie."
+        "Blames the most suspected person, and sides with the best liked. Either takes at least 3, and no tie. Until the bridge falls, that suspect is only watched."
       </li>
       <li>
         "Warms by 1 to whoever tells a chapter, and by 4 to someone who confesses before being exposed."

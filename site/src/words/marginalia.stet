@@ -73,7 +73,24 @@ pub fn verdict(reader: Reader) -> Text {
 
   now = reader.opinion()
   before = reader.opinion_after(reader.narrators.size - 1)
-  "{guess(before.suspect(), now.suspect())} {allegiance(before.side(), now.side())}"
+  suspicion = if reader.knows_of_the_fall() {
+    guess(before.suspect(), now.suspect())
+  } else {
+    misgiving(before.suspect(), now.suspect())
+  }
+
+  "{suspicion} {allegiance(before.side(), now.side())}"
+}
+
+fn misgiving(before: Person?, now: Person?) -> Text {
+  match (before, now) {
+    (none, none) => "I can’t say who worries me most."
+    (some(was), none) => "I’m less sure about {was.first_name} now."
+    (none, some(suspect)) => "I have my eye on {suspect.first_name}."
+    (some(was), some(suspect)) if was == suspect => "I still have my eye on {suspect.first_name}."
+    (some(was), some(suspect)) =>
+      "Never mind {was.first_name}. It’s {suspect.first_name} who worries me."
+  }
 }
 
 fn guess(before: Person?, now: Person?) -> Text {

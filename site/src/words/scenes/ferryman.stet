@@ -10,7 +10,7 @@ pub fn scene(kind: Kind) -> Script {
       own: "I spat on the first stone of their bridge. Said the river would have its toll, one way or another. It was no curse. I only know the river.",
       fond: "Four lives of Pikes have worked that crossing. He was owed one spit.",
       harsh: "He smiled as he said it. He is not a man who smiles.",
-      note: "A ferryman and a bridge. There’s a motive.",
+      note: "A ferryman and a bridge. No love lost there.",
     }
     :kindness => Script {
       gist: "Jory fetches the midwife through the fog",

@@ -42,7 +42,7 @@ pub fn scene(kind: Kind) -> Script {
       own: "A goose was caught in the boom, so I cut the big rope. There was one strand left, holding two hundred trunks. I was going to tell, after supper. Then I was going to tell in the morning. That is why it fell.",
       fond: "She saw a creature drowning, and she had a knife. That is all she saw.",
       harsh: "And had a second helping, I dare say.",
-      note: "Two hundred trunks. Not her. Please, not her.",
+      note: "Two hundred trunks, on one strand. Oh, Nell.",
     }
     :lapse => Script {
       gist: "Nell moved the masons’ pegs",
