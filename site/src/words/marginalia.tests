@@ -61,3 +61,11 @@ test "the reader doesn't say who did it before they've read that anything was do
   reader = reader_of(Village(1), [:builder, :builder, :ferryman, :builder])
   expect verdict(reader).starts_with("Never mind Maren. It’s Jory who worries me.")
 }
+
+test "the note on Aldous's silver doesn't answer a night's errand that the reader never read of" {
+  reader = reader_of(Village(2), [:ferryman, :girl, :builder, :reeve])
+  expect not reader.knows(Scene { actor: :reeve, kind: :errand })
+  note = reader.notes.first_where(it => it.passage.scene == Scene { actor: :reeve, kind: :alibi })
+    else panic("he tells it in chapter 4")
+  expect remark(reader, note, 0).starts_with("His own silver, and not a word to the masons. Well!")
+}
