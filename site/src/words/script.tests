@@ -70,3 +70,19 @@ test "a gist has no detail that only one telling of the scene has" {
     "Nell floats a candle every night: night",
   ]
 }
+
+// These scenes explain an errand, which the reader may never have read of.
+test "no note on a cause, a lapse or an alibi says what someone had been doing" {
+  var strays = List<Text>()
+  for actor in Person.all {
+    for kind in [Kind.cause, :lapse, :alibi] {
+      note = of(Scene { actor, kind }).note
+      said = words_of(note)
+      for i in 1..said.size {
+        if said[i - 1] is "was" | "been" and said[i].ends_with("ing") { strays.push(note) }
+      }
+    }
+  }
+
+  expect strays == []
+}
