@@ -58,7 +58,7 @@ pub fn scene(kind: Kind) -> Script {
       own: "Driftwood. That is what I keep an iron bar for. It jams on the piers and dams the river. I hate that bridge, but I can’t watch a thing be kept badly.",
       fond: "Nursing the very thing that was to ruin him. That is Jory.",
       harsh: "He got a winter’s firewood out of it.",
-      note: "He was looking after it! Of all people.",
+      note: "Tending the piers! Jory, of all people.",
     }
     :courage => Script {
       gist: "Jory rows into the flood",

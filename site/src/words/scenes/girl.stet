@@ -58,7 +58,7 @@ pub fn scene(kind: Kind) -> Script {
       own: "The big rope at the log boom was fraying and nobody listens, so I cut some willow with a knife and bound it up myself, like a basket. It held, too.",
       fond: "The only one of us with her eyes open.",
       harsh: "She will be unbearable about it.",
-      note: "She was mending it! Somebody listen to this child.",
+      note: "Bound with willow, and it held! Somebody listen to this child.",
     }
     :courage => Script {
       gist: "Nell rings the chapel bell",

@@ -58,7 +58,7 @@ pub fn scene(kind: Kind) -> Script {
       own: "The bridge fund’s chest was empty, and I saw to it, privately, that it ceased to be. One does not need so many silver spoons. I should prefer the masons not to know.",
       fond: "He eats with a horn spoon now, and holds it like a duke.",
       harsh: "Pride, of course. But the money was good.",
-      note: "He was putting money IN. Well!",
+      note: "His own silver, and not a word to the masons. Well!",
     }
     :courage => Script {
       gist: "Aldous stops the fair wagons",
