@@ -44,6 +44,15 @@ test "a slip says how the narrator knows, and whether the reader knows already" 
   ]
 }
 
+test "a slip doesn't promise sympathy for a kindness that an enemy only heard of" {
+  tab = open_book("bf", 3, village: 3)
+  pick(tab, :reeve)
+  expect tab.texts(css(".slip"))[1]
+    == "Jory fetches the midwife through the fog Hearsay · stirs suspicion"
+  tell(tab, :reeve)
+  expect tab.texts(css(".tally")) == ["Jory: suspicion +1", "Aldous: suspicion +4"]
+}
+
 test "recasting an earlier chapter keeps the later ones, and can spoil their surprises" {
   tab = open_book("bbmb", 4)
   expect tab.count(css(".surprise")) == 2
