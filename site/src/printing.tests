@@ -1,7 +1,7 @@
 // The proofs end at an account and a reader. These tests read back what the page makes of them.
 import test_tabs { BrowserTab, css }
 import ./art/staging
-import ./playing { open_book, pick }
+import ./playing { open_book, pick, tell }
 import ./rules/narration { narrate }
 import ./rules/story { Account, Person, Scene }
 import ./rules/village { Village }
@@ -62,6 +62,33 @@ test "each of a village's thirty drafts prints and draws its account, and tells 
     expect_drawing(tab, account)
     expect_slips(tab, account)
     expect tab.texts(mind) == unmoved and tab.count(css(".note")) == 0
+  }
+}
+
+const promises = [
+  ("stirs suspicion", "suspicion +"), ("eases suspicion", "suspicion −"),
+  ("wins sympathy", "sympathy +"), ("loses sympathy", "sympathy −"),
+]
+
+test "whatever a slip promises is what happens when the reader gets the draft" {
+  set_time_limit(120s)
+  (number, chapter) = (each(2, 3, 49), each(1..=6))
+  tab = open_book("bfrmg".first_bytes(chapter - 1), chapter, village: number)
+  for narrator in Person.all {
+    pick(tab, narrator)
+    slips = tab.texts(css(".standing"))
+    tell(tab, narrator)
+    for position, slip in slips {
+      tally = tab.texts(css("{line_of(position)} .tally")).join("")
+      for (promise, change) in promises {
+        if slip.ends_with(promise) { expect tally.contains(change) }
+      }
+
+      if slip.contains("already read") or slip.ends_with("changes nothing") { expect tally == "" }
+      expect slip.contains("a revelation") == (tab.count(css("{line_of(position)} .surprise")) == 1)
+    }
+
+    tab.back()
   }
 }
 
