@@ -76,6 +76,13 @@ pub fn Reader.read(edit self, account: Account) {
   @opinions.push(now)
 }
 
+// The notes that the reader would make on a draft, if it were given to them next.
+pub fn Reader.would_note(self, draft: Account) -> List<Note> {
+  var trial = copy self
+  trial.read(draft)
+  trial.notes[@notes.size..]
+}
+
 pub fn Reader.opinion(self) -> Opinion { @opinion_after(@opinions.size) }
 
 pub fn Reader.opinion_after(self, chapters: Int) -> Opinion {

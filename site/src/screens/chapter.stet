@@ -32,7 +32,7 @@ pub view ChapterText(account: Account, reader: Reader) {
         if @notes.get(position) is some(note) {
           <MarginNote reader={reader} note={note} position={position}/>
         } else {
-          <Slip reader={reader} passage={passage}/>
+          <Slip reader={reader} note={reader.would_note(account)[position]}/>
         }
       </div>
     }

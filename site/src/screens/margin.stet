@@ -1,5 +1,5 @@
 // What goes beside a paragraph: the editor's slip while it's a draft, and the reader's note after.
-import ../rules/opinion
+import ../rules/opinion { Feeling }
 import ../rules/reader { Note, Reader }
 import ../rules/story { Passage }
 import ../words/marginalia
@@ -13,11 +13,13 @@ pub view MarginNote(reader: Reader, note: Note, position: Int) {
   </aside>
 }
 
-// The reader here has read only the chapters before this one.
-pub view Slip(reader: Reader, passage: Passage) {
+// The reader here has read only the chapters before this one, and the note is the one they'd make.
+pub view Slip(reader: Reader, note: Note) {
+  passage = note.passage
+
   <aside class="slip person-{passage.scene.actor.name}">
     <b class="gist">{script.of(passage.scene).gist}</b>
-    <small class="standing">"{evidence(passage)} · {prospect(reader, passage)}"</small>
+    <small class="standing">"{evidence(passage)} · {prospect(reader, note)}"</small>
   </aside>
 }
 
@@ -26,23 +28,24 @@ fn evidence(passage: Passage) -> Str {
   if passage.source == :witnessed { "Eyewitness" } else { "Hearsay" }
 }
 
-fn prospect(reader: Reader, passage: Passage) -> Text {
-  if reader.first_read(passage.scene) is some(chapter) {
-    return if reader.believes(passage.scene) {
+fn prospect(reader: Reader, note: Note) -> Text {
+  if reader.first_read(note.passage.scene) is some(chapter) {
+    return if reader.believes(note.passage.scene) {
       "already read in chapter {chapter}"
     } else {
       "half believed since chapter {chapter}"
     }
   }
 
-  suspicion = opinion.impact(passage.scene.kind).suspicion
-  leaning = if suspicion > 0 {
-    "stirs suspicion"
-  } else if suspicion < 0 {
-    "eases suspicion"
-  } else {
-    "wins sympathy"
+  change = main_change(note.effect())
+  if note.is_surprise { "a revelation that {change}" } else { change }
+}
+
+fn main_change(effect: Feeling) -> Literal {
+  if effect == Feeling {} { return "changes nothing" }
+  if effect.suspicion.abs() >= effect.sympathy.abs() {
+    return if effect.suspicion > 0 { "stirs suspicion" } else { "eases suspicion" }
   }
 
-  if passage.scene.kind.is_revelation { "a revelation that {leaning}" } else { leaning }
+  if effect.sympathy > 0 { "wins sympathy" } else { "loses sympathy" }
 }
