@@ -45,3 +45,23 @@ test "six surprises earn a star, and a reader who never changes their guess with
   expect written.paragraphs[2].starts_with("It surprised me 7 times. I only ever accused Jory.")
   expect written.stars == 4
 }
+
+test "a rumor and its confirmation weigh as one scene, which was learned of with the rumor" {
+  // Jory's errand adds 2 in chapter 3 and 2 more in chapter 4, and his cover-up adds 3.
+  reader = reader_of(Village(1), [:girl, :girl, :girl, :ferryman, :miller, :miller])
+  expect by(reader).paragraphs[0]
+    .contains("What weighed most was chapter 3, where we learn that Jory is under the arch")
+}
+
+test "a reader who took a side and gave it up doesn't say that they never loved anyone" {
+  reader = reader_of(Village(1), [:reeve, :ferryman, :girl, :miller, :builder, :builder])
+  expect reader.opinion_after(4).side() == :miller
+  expect by(reader).paragraphs[1]
+    == "I did start to care, but by the last page I had been talked out of it."
+}
+
+test "a reader who is torn between suspects doesn't say that they never had one" {
+  reader = reader_of(Village(1), [:ferryman, :ferryman, :miller, :miller, :reeve, :girl])
+  expect reader.opinion().suspected() == 4
+  expect by(reader).paragraphs[2].contains("My suspicion never settled on anyone.")
+}
