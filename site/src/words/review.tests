@@ -65,3 +65,33 @@ test "a reader who is torn between suspects doesn't say that they never had one"
   expect reader.opinion().suspected() == 4
   expect by(reader).paragraphs[2].contains("My suspicion never settled on anyone.")
 }
+
+test "however a book ends, its review agrees with its margin" (number: Number, start: [Person; 3]) {
+  set_time_limit(120s)
+  village = Village(number)
+  for code in 0..125 {
+    ending = List.filled_by(3, i => Person.all[code / 5.pow(i) % 5])
+    reader = reader_of(village, start[..] + ending)
+    [blame, loyalty, course] = by(reader).paragraphs else panic("a review has three paragraphs")
+    expect_weightiest_cited(blame, reader, note => note.effect().suspicion)
+    expect_weightiest_cited(loyalty, reader, note => note.effect().sympathy)
+    for opinion in reader.opinions {
+      if opinion.cared_for() > 0 { expect not loyalty.contains("I never") }
+      if opinion.suspected() > 0 { expect not course.contains("I never") }
+      if opinion.suspect() is not none { expect not course.contains("never") }
+    }
+  }
+}
+
+// If the text cites a scene, no other of that person's did more, and it's cited where it first
+// came.
+fn expect_weightiest_cited(text: Str, reader: Reader, weight: fn(Note) -> Int) {
+  var totals = Map<Scene, Int>()
+  for note in reader.notes { totals.get_or_insert(note.passage.scene, 0) += weight(note) }
+  for scene, total in totals {
+    if not text.contains("we learn that {script.of(scene).gist}") { continue }
+    expect totals.all((other, rival) => other.actor != scene.actor or rival <= total)
+    chapter = reader.first_read(scene) else panic("it has a note")
+    expect text.contains("chapter {chapter}, where we learn")
+  }
+}
