@@ -76,6 +76,10 @@ fn on_loyalty(reader: Reader) -> Text {
       return "Don’t ask me whose side I’m on. I have tried to choose, and I can’t."
     }
 
+    if reader.opinions.any(opinion => opinion.cared_for() > 0) {
+      return "I did start to care, but by the last page I had been talked out of it."
+    }
+
     return "I never came to love any of them, and I did try."
   }
 
@@ -101,9 +105,9 @@ fn on_surprises(reader: Reader) -> Text {
 
 fn on_guessing(reader: Reader) -> Text {
   match guesses(reader).map(person => "{person.first_name}") {
-    [] => "I never had a suspect."
-    [only] => "I only ever accused {only}."
-    suspects => "I accused {suspects.join(", then ")}."
+    [] => "My suspicion never settled on anyone."
+    [only] => "My suspicion only ever settled on {only}."
+    suspects => "My suspicion fell on {suspects.join(", then ")}."
   }
 }
 
@@ -126,9 +130,15 @@ fn guesses(reader: Reader) -> List<Person> {
   suspects
 }
 
+// The first note on whichever of the person's scenes did most, over all its tellings.
 fn weightiest(reader: Reader, person: Person, weight: fn(Note) -> Int) -> Note? {
-  notes = reader.notes.filter(note => note.passage.scene.actor == person and weight(note) > 0)
-  notes.max_by(note => weight(note))
+  notes = reader.notes.filter(note => note.passage.scene.actor == person)
+  totals = notes.map(note => {
+    notes.filter(other => other.passage.scene == note.passage.scene).sum(other => weight(other))
+  })
+
+  most = try totals.filter(total => total > 0).max()
+  notes[try totals.find(most)]
 }
 
 fn citation(note: Note) -> Text {

@@ -29,7 +29,7 @@ test "a review gives the verdict, the loyalty and the course of the guessing" {
     paragraphs: [
       "I hold Jory Pike to blame. What weighed most was chapter 4, where we learn that Jory prised stones out of the pier.",
       "My heart is with Bess Garrow. I keep turning back to chapter 4, where we learn that Bess keeps the wheel turning for a dead man.",
-      "It surprised me 5 times. I accused Maren, then Jory. I do wonder what Aldous, Bess and Nell would have told me.",
+      "It surprised me 5 times. My suspicion fell on Maren, then Jory. I do wonder what Aldous, Bess and Nell would have told me.",
     ],
   }
 }
@@ -42,7 +42,9 @@ test "a reader can forgive someone for what they never did" {
 
 test "six surprises earn a star, and a reader who never changes their guess withholds one" {
   written = by(reader_of(Village(1), [:builder, :builder, :builder, :builder, :builder, :ferryman]))
-  expect written.paragraphs[2].starts_with("It surprised me 7 times. I only ever accused Jory.")
+  expect written.paragraphs[2].starts_with(
+    "It surprised me 7 times. My suspicion only ever settled on Jory."
+  )
   expect written.stars == 4
 }
 
