@@ -36,6 +36,25 @@ test "a half-told book is waiting on the title page, under its own commission" {
   expect tab.address().ends_with("commission=twist&told=bg&page=3")
 }
 
+test "a finished edition can be opened again from the title page" {
+  tab = open_book("bbfrr", 6)
+  tell(tab, :builder)
+  tab.visit("/")
+  expect tab.texts(css(".finished a")) == ["Forgive the Builder"]
+  tab.click(css(".finished a"))
+  expect tab.address().ends_with("commission=mercy&told=bbfrrb&page=7")
+}
+
+test "revising a finished edition leaves a half-told book where it was" {
+  tab = open_book("gg", 3)
+  tell(tab, :builder)
+  tab.visit("/?commission=mercy&told=ffffff&page=1")
+  pick(tab, :builder)
+  tab.click("Let Maren tell it instead")
+  tab.visit("/")
+  expect tab.texts(css(".bookmark")) == ["At chapter 4"]
+}
+
 test "a commission stays earned in its village, even if the book is then spoiled" {
   tab = open_book("bbfrr", 6)
   tell(tab, :builder)
