@@ -26,7 +26,10 @@ pub view Desk(village: Village, here: Place, chapter: Chapter) {
 
   fn give() {
     next = here.with_narrator(chapter, @narrator)
-    if next.commission is some(commission) { shelf.keep(village, commission, next.edition) }
+    if next.commission is some(commission) {
+      shelf.keep(village, commission, here.edition, next.edition)
+    }
+
     router.step(next.href())
     @picked = none
   }
