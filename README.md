@@ -64,8 +64,12 @@ hand-written sentences mean, and of what the page draws.
 A paraphrase can get past any list. So proofread.tests fails whenever a scene's or a narrator's
 sentences change, and says what to read them for before you record the new fingerprint.
 
-The commissions, the counts of winning editions, the hints, saving, and all that the page draws are
-only tested. printing.tests reads back the prose and the drawing of every draft of two villages.
+**Saving.** It's proved that the record of a commission holds the book that was just cast, that a
+half-told book never displaces a finished one, that a finished book displaces no half-told one but
+its own, and that what's earned stays earned. Storing that record and showing it are only tested.
+
+The commissions, the counts of winning editions, the hints, the slips, and all that the page draws
+are only tested. printing.tests reads back the prose and the drawing of every draft of two villages.
 
 ## Choices that the brief left open
 
@@ -78,9 +82,10 @@ only tested. printing.tests reads back the prose and the drawing of every draft 
 - An alibi explains an errand without retelling it, since its narrator may not know of the errand.
 - The page reads all 15,625 editions of a village, which takes about a third of a second, and
   doesn't offer a commission that none of them earns.
-- The edition is kept in the address. The browser's storage has only the commissions that were
-  earned and the books left half told. A change to how villages are generated would change what old
-  links show, so the tests refuse one.
+- The edition is kept in the address. For each commission of each village, the browser's storage has
+  whether it was earned, the last book left half told and the last one finished. So a newer book of
+  either sort replaces the older, and Back doesn't undo that.
+- A change to how villages are generated would change what old links show, so the tests refuse one.
 
 ## The code
 

@@ -1,4 +1,4 @@
-// What this browser remembers: the commissions that were earned, and the books left half told.
+// What this browser remembers of each commission: whether it was earned, the last book left half told, and the last one finished.
 import json { Json }
 import storage
 import ./rules/commission { Commission }
@@ -20,7 +20,12 @@ fn Progress.record(edit self, before: Edition, after: Edition, is_earned: Bool) 
   }
 
   @is_earned = @is_earned or is_earned
-  @unfinished = if after.size < story.chapter_count { copy after } else { [] }
+  if after.size < story.chapter_count {
+    @unfinished = after
+  } else {
+    @finished = after
+    if @unfinished == before { @unfinished = [] }
+  }
 }
 
 data Shelf { books: Map<Text, Progress> = Map() }

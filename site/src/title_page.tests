@@ -45,6 +45,22 @@ test "a finished edition can be opened again from the title page" {
   expect tab.address().ends_with("commission=mercy&told=bbfrrb&page=7")
 }
 
+test "a book that an earlier release saved can be finished, which takes out its bookmark" {
+  tab = open_tab("/")
+  tab.store(
+    :local,
+    "shelf",
+    `{"books":{"1/mercy":{"is_earned":true,"unfinished":["girl","girl","girl","girl","girl"]}}}`,
+  )
+  tab.reload()
+  expect tab.texts(css(".bookmark")) == ["At chapter 6"] and tab.count(css(".finished")) == 0
+  tab.click(css("h3", text: "Forgive the Builder"))
+  tell(tab, :girl)
+  tab.visit("/")
+  expect tab.count(css(".bookmark")) == 0 and tab.count(css(".seal")) == 1
+  expect tab.count(css(".finished a")) == 1
+}
+
 test "revising a finished edition leaves a half-told book where it was" {
   tab = open_book("gg", 3)
   tell(tab, :builder)

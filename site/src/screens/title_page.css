@@ -44,6 +44,9 @@ h3 { margin: 0; color: var(--red); font-size: 1.2rem }
 .bookmark { background: var(--pencil) }
 .seal { background: #2f6b45 }
 
+.finished { display: flex; flex-wrap: wrap; gap: 0.2rem 0.9rem; margin-bottom: 0.8rem; font-size: 1rem }
+.finished a { color: var(--red) }
+
 nav { display: grid; grid-template-columns: 1fr auto 1fr; align-items: center; gap: 0.4rem 0.8rem }
 nav p { display: grid; grid-area: 1 / 2; line-height: 1.3; text-align: center }
 nav a { color: var(--red); white-space: nowrap }

@@ -43,6 +43,7 @@ pub view TitlePage(number: Number, survey: Survey) {
           </li>
         }
       </ul>
+      <FinishedEditions number={number}/>
       <Villages number={number}/>
     </div>
   </div>
@@ -73,6 +74,20 @@ view Offer(number: Number, commission: Commission, ways: Int) {
       if @progress.is_earned { <b class="seal">"✓ Earned"</b> }
     </span>
   </a>
+}
+
+view FinishedEditions(number: Number) {
+  live commissions = Commission.all.filter(commission => not shelf.progress(number, commission).finished.is_empty())
+
+  if not @commissions.is_empty() {
+    <p class="finished">
+      <b>"Your editions:"</b>
+      for commission in @commissions {
+        edition = shelf.progress(number, commission).finished
+        <a href={Place { number, commission, edition, page: place.review_page }.href()}>{briefs.title(commission)}</a>
+      }
+    </p>
+  }
 }
 
 view Villages(number: Number) {
