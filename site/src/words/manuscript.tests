@@ -23,3 +23,11 @@ test "all that's printed by the end of a chapter keeps to the scenes that were t
 
   expect leaks(write(chapters, finished), told) == []
 }
+
+test "Nell isn't shut in all night in the chapter where she watches Jory on the bank" {
+  account = narrate(Village(1), :girl, 5)
+  expect prose.paragraph(account, 1)
+    .text()
+    .starts_with("Nobody noticed me watching. They begged Jory")
+  expect prose.paragraph(account, 0).text().ends_with("It was a long time before I came out.")
+}
