@@ -4,6 +4,7 @@
 // - Could it be printed of hearsay, and yet say that the narrator was there?
 // - Does it know anything from after the first chapter that can print it (see spoilers.tests)?
 // - Does it give away a scene other than its own, or make sense only after one?
+// - Does it keep its actor from witnessing the other scenes of its chapter?
 // - Does the note or the gist have a fact that one of the two tellings lacks?
 import ../fingerprints { fingerprint }
 import ../rules/story { Kind, Person, Scene }

@@ -1,5 +1,5 @@
 import ../rules/story { Kind, Person }
-import ./phrases { people_in, words_of }
+import ./phrases { found_in, people_in, words_of }
 
 fn Script.all_words(self) -> Text { "{@gist} {@told} {@own} {@fond} {@harsh} {@note}" }
 
@@ -81,6 +81,23 @@ test "no note on a cause, a lapse or an alibi says what someone had been doing" 
       for i in 1..said.size {
         if said[i - 1] is "was" | "been" and said[i].ends_with("ing") { strays.push(note) }
       }
+    }
+  }
+
+  expect strays == []
+}
+
+const of_a_whole_night = """
+  all night, whole night, rest of the night, morning, dawn, daybreak, sunrise, got light, was light
+  """
+
+// Anyone may also be a witness of what the other four did that night.
+test "nobody's part in the night of the fall takes up all of it" {
+  var strays = List<Text>()
+  for actor in Person.all {
+    for kind in [Kind.courage, :flinch] {
+      words = of(Scene { actor, kind })
+      if found_in(words.all_words(), of_a_whole_night) != [] { strays.push(words.gist) }
     }
   }
 
