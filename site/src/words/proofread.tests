@@ -33,7 +33,7 @@ fn voice_of(narrator: Person) -> Text {
 
 test "each person's scenes have been proofread since they last changed" {
   expect Person.all.map(actor => fingerprint(scenes_of(actor)))
-    == ["fe1d74fadeea", "380ef178d3da", "cc9d8a9450c6", "d45333f71e32", "deb42f0540f0"]
+    == ["fe1d74fadeea", "380ef178d3da", "cc9d8a9450c6", "1821c1486ed1", "1dc4ceba2eae"]
 }
 
 test "each narrator's voice has been proofread since it last changed" {

@@ -63,7 +63,7 @@ pub fn scene(kind: Kind) -> Script {
     :courage => Script {
       gist: "Jory rows into the flood",
       told: "No boat could live in that water, and Jory Pike put his into it. He rowed among the falling stones until one oar broke, and then he went on looking for Wil with the other.",
-      own: "I put the boat in. Broke an oar. Went on with the other until it got light. I found Wil’s hat.",
+      own: "I put the boat in. Broke an oar. Went on with the other until my arms gave out. I found Wil’s hat.",
       fond: "There is not another soul alive who would have tried.",
       harsh: "It was the best advertisement a ferry ever had.",
       note: "With one oar. My God.",

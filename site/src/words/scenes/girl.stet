@@ -71,7 +71,7 @@ pub fn scene(kind: Kind) -> Script {
     :flinch => Script {
       gist: "Nell hides, and fetches nobody",
       told: "Nell Tanner was nearest, and might have run for help. She crawled into the goose house and pulled the door shut. She was saying “I didn’t, I didn’t,” though nobody had asked.",
-      own: "I was nearest. I should have run for somebody. I got in with the geese and shut the door, and said “I didn’t” until it was morning.",
+      own: "I was nearest. I should have run for somebody. I got in with the geese and shut the door, and kept saying “I didn’t.” It was a long time before I came out.",
       fond: "It was her brother. What do we expect of a child?",
       harsh: "Didn’t what, I should like to know.",
       note: "Didn’t WHAT, Nell?",
