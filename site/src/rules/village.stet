@@ -1,4 +1,6 @@
-// A village's history, which is generated from its number alone.
+// A village's history, which is generated from its number alone. It's drawn only by `below`,
+// `float`, `sample` and `shuffle`, which Stet promises to keep the same from one release to the
+// next.
 import random { Rng }
 import ./event { Event, Telling }
 import ./story { Chapter, Kind, Person, Scene, Slant }
@@ -82,15 +84,15 @@ fn shuffled_people(edit rng: Rng) -> List<Person> {
 
 // What one person does over the year, and in which chapters.
 fn plan_year(deed: Kind, edit rng: Rng) -> List<(Kind, Chapter)> {
-  is_kind_first = rng.chance(0.5)
-  covers_up = deed != :alibi and rng.chance(0.5)
+  is_kind_first = rng.float() < 0.5
+  covers_up = deed != :alibi and rng.float() < 0.5
   [
     (if is_kind_first { :kindness } else { :omen }, 1),
     (if is_kind_first { :omen } else { :kindness }, 2),
-    (:burden, rng.between(2, 4)),
+    (:burden, 2 + rng.below(3)),
     (:errand, 3),
     (deed, 4),
-    (if rng.chance(0.6) { :courage } else { :flinch }, story.night_of_the_fall),
+    (if rng.float() < 0.6 { :courage } else { :flinch }, story.night_of_the_fall),
     (if covers_up { :cover_up } else { :amends }, story.inquest),
   ]
 }
@@ -100,7 +102,7 @@ fn stage(scene: Scene, chapter: Chapter, edit rng: Rng) -> Event {
   claim result.scene == scene and result.chapter == chapter and result.witnesses.has(scene.actor)
 
   others = Person.all.filter(person => person != scene.actor)
-  onlookers = rng.sample(others, if scene.kind.is_revelation { 1 } else { rng.between(1, 2) })
+  onlookers = rng.sample(others, if scene.kind.is_revelation { 1 } else { 1 + rng.below(2) })
   var event = Event(scene, chapter, onlookers)
   for later in chapter..=story.chapter_count {
     [teller, listener] = rng.sample(others, 2) else panic("two were drawn")
@@ -115,7 +117,7 @@ fn draw_loyalties(edit rng: Rng) -> [Loyalty; 5] {
   claim every person: Person { result[Int(person)].suits(person) }
 
   ring = shuffled_people(edit rng)
-  grudge = rng.between(2, ring.size - 1)
+  grudge = 2 + rng.below(ring.size - 2)
   var loyalties = [Loyalty { loves: :builder, resents: :builder }; 5]
   for i, person in ring {
     invariant every done in ring[..i] { loyalties[Int(done)].suits(done) }
