@@ -40,3 +40,9 @@ test "a pin stands over the place where its scene happened, from either bank" {
   tab.click("The Fall")
   expect tab.attribute(css(".plate > .pin", text: "2"), "transform") == "translate(160 190)"
 }
+
+test "the drawing's description doesn't have Jory see what he only heard of" {
+  tab = open_book("bbf", 3)
+  expect tab.attribute(css(".plate"), "aria-label")
+    == "The Arch, as Jory tells it. Maren burns her own drawings. Heard from Maren: Aldous carries off the bridge chest. Jory is under the arch with an iron bar."
+}
