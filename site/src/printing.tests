@@ -36,6 +36,22 @@ fn expect_drawing(tab: BrowserTab, account: Account) {
   }
 }
 
+// After its title, the description has a sentence for each passage, and no more.
+fn expect_description(tab: BrowserTab, account: Account) {
+  label = tab.attribute(css(".plate"), "aria-label") else panic("a plate has a description")
+  sentences = label.split('.').list()
+  expect sentences.size == account.passages.size + 2
+  for position, passage in account.passages {
+    credit = if passage.source is :told_by(teller) {
+      "Heard from {teller.first_name}: "
+    } else {
+      ""
+    }
+
+    expect sentences[position + 1].trim() == "{credit}{script.of(passage.scene).gist}"
+  }
+}
+
 fn expect_slips(tab: BrowserTab, account: Account) {
   for position, passage in account.passages {
     standing = match passage.source {
@@ -60,6 +76,7 @@ test "each of a village's thirty drafts prints and draws its account, and tells 
     account = narrate(Village(number), narrator, chapter)
     expect_prose(tab, account)
     expect_drawing(tab, account)
+    expect_description(tab, account)
     expect_slips(tab, account)
     expect tab.texts(mind) == unmoved and tab.count(css(".note")) == 0
   }
