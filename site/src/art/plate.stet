@@ -1,5 +1,5 @@
 // A chapter's illustration. Like the prose, it's given only the narrator's account.
-import ../rules/story { Account, Person }
+import ../rules/story { Account, Passage, Person }
 import ../words/names
 import ../words/script
 import ./sites { Building, Site }
@@ -67,8 +67,16 @@ fn pin_x(account: Account, position: Int) -> Int {
 }
 
 fn description(account: Account) -> Text {
-  gists = account.passages.map(passage => "{script.of(passage.scene).gist}.").join(" ")
-  "{names.of_chapter(account.chapter)}, as {account.narrator.first_name} sees it. {gists}"
+  captions = account.passages.map(caption).join(" ")
+  "{names.of_chapter(account.chapter)}, as {account.narrator.first_name} tells it. {captions}"
+}
+
+fn caption(passage: Passage) -> Text {
+  gist = script.of(passage.scene).gist
+  match passage.source {
+    :witnessed => "{gist}."
+    :told_by(teller) => "Heard from {teller.first_name}: {gist}."
+  }
 }
 
 // The title page's picture is from nobody's point of view.
