@@ -20,6 +20,8 @@ test "a whole game, from the title page to forgiveness for the builder" {
   expect tab.texts(css(".headline")) == ["“I blame Maren, and I forgive her”"]
   expect tab.texts(css(".book-title")) == ["Maren’s Side"]
   expect tab.texts(css(".byline")) == ["as told by Maren, Aldous and Jory"]
+  expect tab.texts(css(".sympathy")) == ["+11", "+1", "+1", "+3", "0"]
+  expect tab.texts(css(".suspicion")) == ["13 ← blamed", "3", "1", "6", "0"]
   tab.click("Ask for a hint")
   expect tab.has_text(css(".toast"), "You’ve earned it.")
 }

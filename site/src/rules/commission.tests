@@ -32,6 +32,12 @@ test "a twist needs a wrong guess after five chapters, and the cause in the sixt
   expect not holds(:learns_the_cause_last, List.filled(6, (Person.ferryman, Kind.cause)))
 }
 
+test "it's the guess after the fifth chapter that makes a twist, and not the one before" {
+  quiet = List.filled(3, (Person.miller, Kind.kindness))
+  expect holds(:misled_until_the_inquest, quiet + [(:miller, :kindness), (:reeve, :errand)])
+  expect not holds(:misled_until_the_inquest, quiet + [(:reeve, :errand), (:reeve, :alibi)])
+}
+
 test "the truth leaves no second suspect" {
   expect holds(:suspects_only_one, [(:ferryman, :cause), (:reeve, :omen)])
   expect not holds(:suspects_only_one, [(:ferryman, :cause), (:reeve, :errand)])

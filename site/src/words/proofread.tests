@@ -6,8 +6,13 @@
 // - Does it give away a scene other than its own, or make sense only after one?
 // - Does it keep its actor from witnessing the other scenes of its chapter?
 // - Does the note or the gist have a fact that one of the two tellings lacks?
+import ../art/staging
 import ../fingerprints { fingerprint }
+import ../rules/edition { reader_of }
 import ../rules/story { Kind, Person, Scene }
+import ../rules/village { Village }
+import ./marginalia
+import ./review
 import ./script
 import ./voices
 
@@ -39,4 +44,39 @@ test "each person's scenes have been proofread since they last changed" {
 test "each narrator's voice has been proofread since it last changed" {
   expect Person.all.map(narrator => fingerprint(voice_of(narrator)))
     == ["2ae1dd6d35d8", "287ae030263d", "a0d8705e2066", "ca18ab450e77", "07d9422bc770"]
+}
+
+// A prop can give a scene away as surely as a word can.
+test "what each scene is drawn with has been checked since it last changed" {
+  var settings = Text()
+  for actor in Person.all {
+    for kind in Kind.all {
+      scene = Scene { actor, kind }
+      settings.add("{staging.site(scene).name} {staging.prop(scene).name}\n")
+    }
+  }
+
+  expect fingerprint(settings) == "c26a2fdc015e"
+}
+
+test "the reader's phrases, as a thousand books use them, have been proofread since they changed" {
+  set_time_limit(120s)
+  var said = List<Text>()
+  for number in 1..=1000 {
+    village = Village(number)
+    narrators = List.filled_by(6, i => Person.all[number * 31 / 5.pow(i) % 5])
+    for chapter in 1..=6 {
+      reader = reader_of(village, narrators[..chapter])
+      for position, note in reader.notes_on(chapter) {
+        said.push(marginalia.remark(reader, note, position))
+      }
+
+      said.push(marginalia.verdict(reader))
+    }
+
+    written = review.by(reader_of(village, narrators))
+    said.push("{written.headline} {written.paragraphs.join(" ")}")
+  }
+
+  expect fingerprint(said.join("\n")) == "4512c8c8e94c"
 }
