@@ -3,3 +3,4 @@
 .appendix :global([role="tablist"]) { justify-content: center; border: 0; box-shadow: none }
 .appendix :global([role="tab"]) { background: none; color: var(--paper); font-size: min(1.25rem, 4vw) }
 .appendix :global([role="tab"][aria-selected="true"]) { box-shadow: inset 0 -2px var(--gold); color: var(--gold) }
+.appendix :global([role="tab"]):focus-visible, .panel:focus-visible { outline-color: var(--gold) }

@@ -41,3 +41,4 @@ button {
 }
 
 button:hover { background: #ffffff24 }
+button:focus-visible { outline-color: var(--gold) }

@@ -9,6 +9,7 @@ header {
 }
 
 a { color: inherit; text-decoration: none }
+a:focus-visible { outline-color: var(--gold) }
 h1 { margin: 0; color: inherit; font-size: 1.25rem; font-weight: 400 }
 h1 a:hover { text-decoration: underline }
 h1 small { margin-left: 0.6rem; color: var(--gold); font-size: 1rem; font-style: italic }
