@@ -16,6 +16,20 @@ It's written in Stet, whose pages are experimental. It has been tried only in Ch
     stet test           # runs the tests, a few of which need Chromium
     stet release        # writes the site to site/dist
 
+## Open questions for the owner
+
+1. **May a friend gossip about what they'd never print?** They do in about a third of the villages.
+   In village 2, Bess's fifth chapter has Jory's lapse from Aldous, who loves him. Stopping that
+   would change what old links show.
+2. **Should witnesses be chosen by where they were?** They're drawn by lot, so on the night of the
+   fall someone may be at the river and also see what happens at the hall. That too would change
+   old links.
+3. **Should the commission's ticks wait for the end?** They follow the whole edition, whichever page
+   is open, and count a watched suspect as blamed. So "blames the culprit" can tell the player who
+   did it before any chapter has. The reader never sees them.
+4. **Should the browser keep every book?** It keeps one half told and one finished for each
+   commission of a village. Keeping more would need a way to list and delete them.
+
 ## The rules that it keeps
 
 The proofs hold for every village and edition, for calls that return. They're about *passages*: which
@@ -28,7 +42,8 @@ hand-written sentences mean, and of what the page draws.
   introduce hearsay name its teller.
 - Proved: no chapter is empty, and each has three passages unless the narrator has fewer things that
   they'd tell. A passage is fond or harsh exactly when the narrator loves or resents its actor. Until
-  the inquest, nobody tells their own guilt or grief, a friend's guilt, or an enemy's grief or alibi.
+  the inquest, no narrator's chapter has their own guilt or grief, a friend's guilt, or an enemy's
+  grief or alibi. That doesn't cover what they tell a neighbor.
 - Only tested: which things a narrator picks, in what order, and that they pick none twice.
 
 **The reader judges solely from chapters already read.**
@@ -36,8 +51,8 @@ hand-written sentences mean, and of what the page draws.
   and no others. The notes and opinions on an edition's first chapters are those of a reader who
   never saw the rest. Two villages whose chapters read alike get the same notes and opinions.
 - Only tested: how much each passage moves the reader, that looking at a draft tells them nothing,
-  that their remarks in the finished book have no hindsight, and that the review cites only what was
-  read.
+  that their remarks in the finished book have no hindsight, that they blame nobody before the fall,
+  and that the review cites only what was read and agrees with the margin.
 
 **A revelation is a surprise once, and only if no earlier chapter disclosed it.**
 - Proved: the note on a passage is a surprise exactly when the passage is a revelation that's in no
@@ -56,13 +71,14 @@ hand-written sentences mean, and of what the page draws.
 | Tests | What they look for |
 |-|-|
 | prose.tests | Hearsay that's put as something seen, or the other way about |
-| spoilers.tests | An opening, a paragraph or a note that speaks of a later chapter |
+| spoilers.tests | An opening, a paragraph or a note that speaks of a later chapter, or of blame before the fall |
 | telltales.tests | An opening, or one scene's words, that give another scene away |
-| script.tests | A second witness's name, or a note or gist with a detail that one telling lacks |
+| script.tests | A second witness's name, a note or gist with a detail that one telling lacks, a note that answers an errand, or a scene that fills the night of the fall |
 | manuscript.tests | Spoilers and telltales in whole books, with their margins |
 
 A paraphrase can get past any list. So proofread.tests fails whenever a scene's or a narrator's
-sentences change, and says what to read them for before you record the new fingerprint.
+sentences change, or a scene's prop, or what the reader says of a thousand sample books. It says what
+to read them for before you record the new fingerprint.
 
 **Saving.** It's proved that the record of a commission holds the book that was just cast, that a
 half-told book never displaces a finished one, that a finished book displaces no half-told one but

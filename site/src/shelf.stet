@@ -1,4 +1,5 @@
-// What this browser remembers of each commission: whether it was earned, the last book left half told, and the last one finished.
+// What this browser remembers of each commission: whether it was earned, the last book left half
+// told, and the last one finished.
 import json { Json }
 import storage
 import ./rules/commission { Commission }

@@ -11,7 +11,7 @@ pub view Help(on.close) {
     </p>
     <h3>"The witnesses"</h3>
     <p>
-      "Each tells up to three things that they’ve seen or been told by then. Until the inquest puts them on oath, they hide their own guilt and grief, a friend’s guilt, and an enemy’s excuses."
+      "Each tells up to three things that they’ve seen or been told by then. Until the inquest puts them on oath, their chapters leave out their own guilt and grief, a friend’s guilt, and an enemy’s grief or alibi. They may still gossip."
     </p>
     <div class="legend">
       <Sample slant={:fond} source={:witnessed} caption="A friend glows"/>
@@ -28,7 +28,7 @@ pub view Help(on.close) {
       </li>
       <li>"Half believes hearsay and self-praise, until a witness confirms it."</li>
       <li>
-        "Is swayed by a narrator’s first two fond passages and first two harsh ones, and then sees through them."
+        "Is swayed by a narrator’s first two fond passages and first two harsh ones, and then sees through them. Retelling a scene uses one up, and its tone adds nothing."
       </li>
       <li>"Never suspects anyone by less than 0, but remembers a good word that came early."</li>
       <li>"Is surprised by a revelation only the first time that it’s told."</li>

@@ -77,14 +77,17 @@ view Offer(number: Number, commission: Commission, ways: Int) {
 }
 
 view FinishedEditions(number: Number) {
-  live commissions = Commission.all.filter(commission => not shelf.progress(number, commission).finished.is_empty())
+  live commissions =
+    Commission.all.filter(commission => not shelf.progress(number, commission).finished.is_empty())
 
   if not @commissions.is_empty() {
     <p class="finished">
       <b>"Your editions:"</b>
       for commission in @commissions {
         edition = shelf.progress(number, commission).finished
-        <a href={Place { number, commission, edition, page: place.review_page }.href()}>{briefs.title(commission)}</a>
+        <a href={Place { number, commission, edition, page: place.review_page }.href()}>
+          {briefs.title(commission)}
+        </a>
       }
     </p>
   }
