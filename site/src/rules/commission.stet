@@ -1,4 +1,6 @@
 // The responses that a player can set out to earn from the reader.
+import ./edition
+import ./narration { narrate }
 import ./reader { Reader }
 import ./story { Person, Scene }
 import ./village { Village }
@@ -18,6 +20,9 @@ pub type Term =
   | hears_every_voice
   | is_surprised(times: Int)
 
+// What the player is shown beside a term.
+pub type Tick = met | unmet | undecided
+
 pub fn Commission.terms(self, village: Village) -> List<Term> {
   match self {
     :mercy => [:blames(:builder), :sides_with(:builder)]
@@ -32,6 +37,29 @@ pub fn Commission.terms(self, village: Village) -> List<Term> {
 pub fn Commission.is_earned(self, village: Village, reader: Reader) -> Bool {
   reader.narrators.size == story.chapter_count
     and @terms(village).all(term => term.is_met(village, reader))
+}
+
+pub fn Term.tick(self, village: Village, reader: Reader) -> Tick {
+  claim result == :undecided or (result == :met) == @is_met(village, reader)
+
+  // A suspect who is only watched isn't blamed.
+  claim if self is :blames(_) and reader.narrators.size < 5 { result == :unmet }
+
+  if @is_met(village, reader) { :met } else { :unmet }
+}
+
+// Until a book is finished, its ticks say nothing that its chapters haven't: two villages whose
+// chapters read alike get the same tick for a term, whoever is really to blame in each.
+pub proof fn ticks_keep_the_secret(term: Term, one: Village, other: Village, narrators: [Person]) {
+  require narrators.size < story.chapter_count
+  require every i in 0..narrators.size {
+    narrate(one, narrators[i], i + 1) == narrate(other, narrators[i], i + 1)
+  }
+
+  claim term.tick(one, edition.reader_of(one, narrators))
+    == term.tick(other, edition.reader_of(other, narrators))
+
+  edition.no_reading_between_the_lines(one, other, narrators)
 }
 
 // Whether the term holds of the reader as they are now.

@@ -28,6 +28,8 @@ pub type Village {
   claim every person: Person { @loyalties[Int(person)].suits(person) }
   // From the first chapter on, everyone has something to tell.
   claim every person: Person { has_small_talk(@events, person) }
+  // Nobody but the culprit brings the bridge down.
+  claim every event in @events { event.scene.kind != :cause or event.scene.actor == @culprit }
 
 // Whether the person saw something in the first chapter that nobody has a reason to hide.
 spec fn has_small_talk(events: [Event], person: Person) -> Bool {

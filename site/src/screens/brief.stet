@@ -14,7 +14,7 @@ pub view Brief(commission: Commission, village: Village, reader: Reader, on.hint
     <span class="lead">"You need a reader who:"</span>
     <ul>
       for i, term in commission.terms(village) key i {
-        is_met = term.is_met(village, reader)
+        is_met = term.tick(village, reader) == :met
         <li class.met={is_met}>
           <span class="tick" role="img" aria-label={if is_met { "Met" } else { "Not met" }}></span>
           "{briefs.wording(term)}{progress(term, reader)}"
