@@ -24,10 +24,7 @@ It's written in Stet, whose pages are experimental. It has been tried only in Ch
 2. **Should witnesses be chosen by where they were?** They're drawn by lot, so on the night of the
    fall someone may be at the river and also see what happens at the hall. That too would change
    old links.
-3. **Should the commission's ticks wait for the end?** They follow the whole edition, whichever page
-   is open, and count a watched suspect as blamed. So "blames the culprit" can tell the player who
-   did it before any chapter has. The reader never sees them.
-4. **Should the browser keep every book?** It keeps one half told and one finished for each
+3. **Should the browser keep every book?** It keeps one half told and one finished for each
    commission of a village. Keeping more would need a way to list and delete them.
 
 ## The rules that it keeps
@@ -59,6 +56,15 @@ hand-written sentences mean, and of what the page draws.
   earlier chapter of the edition, and not higher up in its own. So no scene surprises twice.
 - Only tested: that the page puts "Surprise!" beside that passage, and that no other scene's words
   have let the secret out.
+
+**Until a book is finished, its ticks say nothing of the culprit that its chapters haven't printed.**
+- Proved: in two villages whose chapters so far read alike, a term gets the same tick, whoever is to
+  blame in each. "Blames the culprit" and "guesses wrong after chapter 5" are undecided until all six
+  chapters have narrators, and no other term ever is. A term such as "blames Maren" is unmet until
+  five do.
+- Only tested: what else it takes to meet each term, and the marks and words that the page shows.
+- Hints aren't covered, since the player asks for them. Nor is the wording of A Convenient Villain,
+  which names someone innocent.
 
 **The events never change.**
 - The compiler sees to it that no other module writes to a village.
@@ -95,6 +101,7 @@ are only tested. printing.tests reads back the prose and the drawing of every dr
   state of the bridge and Wil's death are common knowledge once they've happened.
 - The reader first learns of the fall in chapter 5. Until then they have misgivings and watch a
   suspect, but blame nobody.
+- The ticks follow the whole edition, whichever page is open. The reader never sees them.
 - An alibi explains an errand without retelling it, since its narrator may not know of the errand.
 - The page reads all 15,625 editions of a village, which takes about a third of a second, and
   doesn't offer a commission that none of them earns.

@@ -8,7 +8,13 @@ test "a term is ticked while the reader meets it, and unticked when they stop" {
   expect tab.texts(css(".brief li")) == ["blames Maren", "takes Maren’s side"]
   expect tab.texts(css(".met")) == ["takes Maren’s side"]
   tell(tab, :ferryman)
-  expect tab.texts(css(".met")) == ["blames Maren"]
+  expect tab.count(css(".met")) == 0
+  for _ in 4..=5 {
+    tab.click("Next chapter")
+    tell(tab, :reeve)
+  }
+
+  expect tab.texts(css(".met")) == ["blames Maren", "takes Maren’s side"]
 }
 
 // What a screen reader calls the mark beside each term.
@@ -56,6 +62,17 @@ test "someone who is only watched isn't ticked as blamed" {
   expect ticks(tab)[0] == tick
 }
 
+test "terms that wait for the end don't push the book down a laptop's window" {
+  set_time_limit(120s)
+  tab = open_book("bbbrb", 5)
+  tab.resize(1280, 800)
+  top = tab.bounding_box(css(".spread")).y
+  for commission in ["truth", "twist"] {
+    tab.visit("/?commission={commission}&told=bbbrb&page=5")
+    expect tab.is_visible("decided at the end") and tab.bounding_box(css(".spread")).y == top
+  }
+}
+
 test "a revelation that's told twice adds one to the count of surprises" {
   // Maren tells three griefs in chapter 3, and then one of them again, with the cause.
   tab = open_book("bbbb", 4, commission: "sensation")
@@ -84,7 +101,7 @@ test "a hint says whether the book can still earn its commission" {
 test "the help opens and closes" {
   tab = open_book("", 1)
   tab.click("How it works")
-  expect tab.is_visible("An enemy looms")
+  expect tab.is_visible("An enemy looms") and tab.has_text(css(".help"), "decided at the end")
   tab.press("escape")
   expect not tab.is_visible("An enemy looms")
 }

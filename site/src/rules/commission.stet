@@ -40,11 +40,17 @@ pub fn Commission.is_earned(self, village: Village, reader: Reader) -> Bool {
 }
 
 pub fn Term.tick(self, village: Village, reader: Reader) -> Tick {
+  // Just two terms wait, and only until the book is finished.
+  claim (result == :undecided)
+    == (self is :blames_the_culprit | :misled_until_the_inquest and reader.narrators.size < 6)
   claim result == :undecided or (result == :met) == @is_met(village, reader)
 
   // A suspect who is only watched isn't blamed.
   claim if self is :blames(_) and reader.narrators.size < 5 { result == :unmet }
 
+  // These two hold the reader's guess up against the culprit, so either answer is a clue.
+  is_a_clue = self is :blames_the_culprit | :misled_until_the_inquest
+  if is_a_clue and reader.narrators.size < story.chapter_count { return :undecided }
   if @is_met(village, reader) { :met } else { :unmet }
 }
 
@@ -66,7 +72,7 @@ pub proof fn ticks_keep_the_secret(term: Term, one: Village, other: Village, nar
 pub fn Term.is_met(self, village: Village, reader: Reader) -> Bool {
   cause = Scene { actor: village.culprit, kind: :cause }
   match self {
-    :blames(person) => reader.opinion().suspect() == person
+    :blames(person) => reader.knows_of_the_fall() and reader.opinion().suspect() == person
     :sides_with(person) => reader.opinion().side() == person
     :believes_the_cause => reader.believes(cause)
     :never_learns_the_cause => not reader.knows(cause)

@@ -29,6 +29,13 @@ li { gap: 0.35rem; margin: 0 }
 
 .met .tick { border-color: var(--gold); background: var(--gold); color: var(--ink) }
 .met .tick::before { content: "✓" }
+.undecided .tick { border-style: dashed }
+.undecided .tick::before { content: "?" }
+
+/* Both lines fit in the height of a button, so that the book isn't pushed down the window. */
+.undecided { line-height: 1 }
+small { display: block; color: var(--gold); font-size: 0.8rem; font-style: italic; line-height: 1 }
+
 .aids { gap: 0.3rem; margin-left: auto }
 
 button {

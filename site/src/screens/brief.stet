@@ -1,5 +1,5 @@
 // The commission's terms, ticked as the reader meets them, with the publisher's advice on request.
-import ../rules/commission { Commission, Term }
+import ../rules/commission { Commission, Term, Tick }
 import ../rules/reader { Reader }
 import ../rules/village { Village }
 import ../words/briefs
@@ -14,10 +14,14 @@ pub view Brief(commission: Commission, village: Village, reader: Reader, on.hint
     <span class="lead">"You need a reader who:"</span>
     <ul>
       for i, term in commission.terms(village) key i {
-        is_met = term.tick(village, reader) == :met
-        <li class.met={is_met}>
-          <span class="tick" role="img" aria-label={if is_met { "Met" } else { "Not met" }}></span>
-          "{briefs.wording(term)}{progress(term, reader)}"
+        tick = term.tick(village, reader)
+        <li class={tick.name}>
+          <span class="tick" role="img" aria-label={label(tick)}></span>
+          <span>
+            "{briefs.wording(term)}{progress(term, reader)}"
+            // A screen reader has had this from the mark.
+            if tick == :undecided { <small aria-hidden="true">"decided at the end"</small> }
+          </span>
         </li>
       }
     </ul>
@@ -27,6 +31,12 @@ pub view Brief(commission: Commission, village: Village, reader: Reader, on.hint
     </div>
   </section>
   if @is_helping { <Help on.close={@is_helping = false}/> }
+}
+
+table label(tick: Tick) -> Str {
+  :met       => "Met"
+  :unmet     => "Not met"
+  :undecided => "Decided at the end"
 }
 
 fn progress(term: Term, reader: Reader) -> Text {

@@ -9,6 +9,10 @@ pub view Help(on.close) {
     <p>
       "Compare the five drafts of a chapter, and let one witness tell it. You can go back and recast any chapter, and the reader starts afresh. Only how they feel at the end counts, unless the commission says otherwise."
     </p>
+    <h3>"The ticks"</h3>
+    <p>
+      "They follow the whole edition, whichever page is open. “Blames the culprit” and “guesses wrong after chapter 5” would give the answer away, so they’re marked “?” and decided at the end, once all six chapters are told. A term such as “blames Maren” can’t be met before chapter 5."
+    </p>
     <h3>"The witnesses"</h3>
     <p>
       "Each tells up to three things that they’ve seen or been told by then. Until the inquest puts them on oath, their chapters leave out their own guilt and grief, a friend’s guilt, and an enemy’s grief or alibi. They may still gossip."
