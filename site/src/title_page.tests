@@ -1,5 +1,6 @@
-import test_tabs { css, open_tab }
+import test_tabs { BrowserTab, css, open_tab }
 import ./playing { open_book, pick, tell }
+import ./rules/story { Person }
 
 with test_tabs
 
@@ -83,6 +84,80 @@ test "a commission stays earned in its village, even if the book is then spoiled
   expect tab.count(css(".bookmark")) == 0
   tab.click("Withymere →")
   expect tab.count(css(".seal")) == 0
+}
+
+// Opens a finished edition of Nothing but the Truth, and gives one chapter to someone else.
+fn recast(tab: BrowserTab, told: Str, chapter: Int, narrator: Person) {
+  tab.visit("/?commission=truth&told={told}&page={chapter}")
+  pick(tab, narrator)
+  tab.click("Let {narrator.first_name} tell it instead")
+}
+
+// Follows each link under "Your editions", and gives its mark, its book and the stamp on its
+// review.
+fn editions(tab: BrowserTab) -> List<Text> {
+  var found = List<Text>()
+  tab.visit("/")
+  for mark in tab.texts(css(".finished a")) {
+    tab.click(css(".finished a", text: mark))
+    book = tab.address().replace("/?village=1&commission=truth&told=", "").replace("&page=7", "")
+    found.push("{mark} {book} {tab.texts(css(".stamp")).join("")}")
+    tab.back()
+  }
+
+  found
+}
+
+test "the winning book stays on the title page until the player casts another winner" {
+  tab = open_book("bbbbr", 6, commission: "truth")
+  tell(tab, :girl)
+  pick(tab, :builder)
+  tab.click("Let Maren tell it instead")
+  tab.reload()
+  expect editions(tab) == ["earned bbbbrg Earned", "returned bbbbrb Returned"]
+  expect tab.texts(css(".offer:has(.seal) h3")) == ["Nothing but the Truth"]
+
+  recast(tab, "ffffff", 1, :builder)
+  expect editions(tab) == ["earned bbbbrg Earned", "returned bfffff Returned"]
+
+  // This one wins too, but it's only being read.
+  tab.visit("/?commission=truth&told=bbbbmg")
+  expect tab.texts(css(".stamp")) == ["Earned"]
+  expect editions(tab) == ["earned bbbbrg Earned", "returned bfffff Returned"]
+
+  recast(tab, "bbbbrg", 5, :miller)
+  expect editions(tab) == ["earned bbbbmg Earned"]
+}
+
+// The release that wrote this kept one finished book. It wins if Nell tells its last chapter.
+fn open_old_save(last: Person) -> BrowserTab {
+  tab = open_tab("/")
+  tab.store(
+    :local,
+    "shelf",
+    `{"books":{"1/truth":{"is_earned":true,"unfinished":["girl"],"finished":`
+      + `["builder","builder","builder","builder","reeve","`
+      + last.name
+      + `"]}}}`,
+  )
+  tab.reload()
+  expect tab.texts(css(".marks b")) == ["At chapter 2", "✓ Earned"]
+  tab
+}
+
+test "an old save's finished book is kept as the winner if it earns its commission" {
+  tab = open_old_save(:girl)
+  expect editions(tab) == ["earned bbbbrg Earned"]
+  recast(tab, "ffffff", 1, :builder)
+  expect editions(tab) == ["earned bbbbrg Earned", "returned bfffff Returned"]
+  expect tab.texts(css(".marks b")) == ["At chapter 2", "✓ Earned"]
+}
+
+test "an old save's seal doesn't make a winner of a book that was returned" {
+  tab = open_old_save(:builder)
+  expect editions(tab) == ["returned bbbbrb Returned"]
+  recast(tab, "ffffff", 1, :builder)
+  expect editions(tab) == ["returned bfffff Returned"] and tab.count(css(".seal")) == 1
 }
 
 test "reading a friend's winning edition earns nothing" {
