@@ -46,7 +46,7 @@ view Page() {
         <Ending village={@history} commission={commission} reader={@reader} here={@here}/>
       }
     } else {
-      <TitlePage number={@number} survey={@editions}/>
+      <TitlePage village={@history} survey={@editions}/>
     }
     <toasts.ToastList/>
   </main>

@@ -9,10 +9,32 @@ import ./rules/village { Number, Village }
 
 pub data Progress { is_earned: Bool = false, unfinished: Edition = [], finished: Edition = [] }
 
+// The books that the title page links to.
+fn Progress.editions(self, village: Village, commission: Commission) -> List<Edition> {
+  if @finished.is_empty() { [] } else { [@finished] }
+}
+
+spec fn Progress.winning_editions(self, village: Village, commission: Commission) -> [Edition] {
+  @editions(village, commission).filter(book => commission.is_earned_by(village, book))
+}
+
 // Records that casting a chapter turned one edition into another.
-fn Progress.record(edit self, before: Edition, after: Edition, is_earned: Bool) {
+fn Progress.record(
+  edit self,
+  village: Village,
+  commission: Commission,
+  before: Edition,
+  after: Edition,
+) {
+  spec wins = commission.is_earned_by(village, after)
   claim @unfinished == after or @finished == after
-  claim @is_earned == (old @is_earned or is_earned)
+  claim @is_earned == (old @is_earned or wins)
+
+  // A winning book goes on the title page, and nothing but another takes it off.
+  claim if wins { @editions(village, commission) == [after] }
+  claim if not wins {
+    @winning_editions(village, commission) == (old self).winning_editions(village, commission)
+  }
 
   // A half-told book never displaces a finished one, nor a finished book some other half-told one.
   claim if after.size < story.chapter_count { @finished == old @finished }
@@ -20,6 +42,7 @@ fn Progress.record(edit self, before: Edition, after: Edition, is_earned: Bool) 
     @unfinished == old @unfinished
   }
 
+  is_earned = commission.is_earned_by(village, after)
   @is_earned = @is_earned or is_earned
   if after.size < story.chapter_count {
     @unfinished = after
@@ -40,11 +63,14 @@ pub fn progress(number: Number, commission: Commission) -> Progress {
   @saved.value.books.get(label(number, commission)) else Progress {}
 }
 
+pub fn editions(village: Village, commission: Commission) -> List<Edition> {
+  progress(village.number, commission).editions(village, commission)
+}
+
 // This is called only when the player casts a chapter, so opening a friend's link earns nothing.
 pub fn keep(village: Village, commission: Commission, before: Edition, after: Edition) {
   book = label(village.number, commission)
-  is_earned = commission.is_earned(village, edition.reader_of(village, after))
   @saved.change(
-    shelf => shelf.books.get_or_insert(book, Progress {}).record(before, after, is_earned)
+    shelf => shelf.books.get_or_insert(book, Progress {}).record(village, commission, before, after)
   )
 }

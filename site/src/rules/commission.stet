@@ -1,5 +1,5 @@
 // The responses that a player can set out to earn from the reader.
-import ./edition
+import ./edition { Edition }
 import ./narration { narrate }
 import ./reader { Reader }
 import ./story { Person, Scene }
@@ -37,6 +37,10 @@ pub fn Commission.terms(self, village: Village) -> List<Term> {
 pub fn Commission.is_earned(self, village: Village, reader: Reader) -> Bool {
   reader.narrators.size == story.chapter_count
     and @terms(village).all(term => term.is_met(village, reader))
+}
+
+pub fn Commission.is_earned_by(self, village: Village, book: Edition) -> Bool {
+  @is_earned(village, edition.reader_of(village, book))
 }
 
 pub fn Term.tick(self, village: Village, reader: Reader) -> Tick {

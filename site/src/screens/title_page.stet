@@ -5,12 +5,14 @@ import ../place { Place }
 import ../rules/commission { Commission }
 import ../rules/story { Person }
 import ../rules/survey { Survey, edition_count }
-import ../rules/village { Number }
+import ../rules/village { Number, Village }
 import ../shelf
 import ../words/briefs
 import ../words/names
 
-pub view TitlePage(number: Number, survey: Survey) {
+pub view TitlePage(village: Village, survey: Survey) {
+  number = village.number
+
   <div class="spread">
     <div class="front">
       <h1>"Whose Side " <i>"of the"</i> " Bridge"</h1>
@@ -43,7 +45,7 @@ pub view TitlePage(number: Number, survey: Survey) {
           </li>
         }
       </ul>
-      <FinishedEditions number={number}/>
+      <FinishedEditions village={village}/>
       <Villages number={number}/>
     </div>
   </div>
@@ -76,18 +78,23 @@ view Offer(number: Number, commission: Commission, ways: Int) {
   </a>
 }
 
-view FinishedEditions(number: Number) {
+view FinishedEditions(village: Village) {
   live commissions =
-    Commission.all.filter(commission => not shelf.progress(number, commission).finished.is_empty())
+    Commission.all.filter(commission => not shelf.editions(village, commission).is_empty())
 
   if not @commissions.is_empty() {
     <p class="finished">
       <b>"Your editions:"</b>
       for commission in @commissions {
-        edition = shelf.progress(number, commission).finished
-        <a href={Place { number, commission, edition, page: place.review_page }.href()}>
-          {briefs.title(commission)}
-        </a>
+        for i, edition in shelf.editions(village, commission) key i {
+          <a
+            href={
+              Place { number: village.number, commission, edition, page: place.review_page }.href()
+            }
+          >
+            {briefs.title(commission)}
+          </a>
+        }
       }
     </p>
   }
