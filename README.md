@@ -24,8 +24,6 @@ It's written in Stet, whose pages are experimental. It has been tried only in Ch
 2. **Should witnesses be chosen by where they were?** They're drawn by lot, so on the night of the
    fall someone may be at the river and also see what happens at the hall. That too would change
    old links.
-3. **Should the browser keep every book?** It keeps one half told and one finished for each
-   commission of a village. Keeping more would need a way to list and delete them.
 
 ## The rules that it keeps
 
@@ -86,9 +84,14 @@ A paraphrase can get past any list. So proofread.tests fails whenever a scene's 
 sentences change, or a scene's prop, or what the reader says of a thousand sample books. It says what
 to read them for before you record the new fingerprint.
 
-**Saving.** It's proved that the record of a commission holds the book that was just cast, that a
-half-told book never displaces a finished one, that a finished book displaces no half-told one but
-its own, and that what's earned stays earned. Storing that record and showing it are only tested.
+**Once a winning book is saved, the title page always has one for that commission.**
+- Proved: a winning book that's cast becomes its commission's one listed edition, and no other cast
+  changes which winning book is listed, even in an old save. The last finished book is listed too,
+  and none twice.
+- Proved: the record of a commission holds the book that was just cast, a half-told book never
+  displaces a finished one, a finished book displaces no half-told one but its own, and what's earned
+  stays earned.
+- Only tested: storing that record, that opening a link saves nothing, and the links and their marks.
 
 The commissions, the counts of winning editions, the hints, the slips, and all that the page draws
 are only tested. printing.tests reads back the prose and the drawing of every draft of two villages.
@@ -106,8 +109,10 @@ are only tested. printing.tests reads back the prose and the drawing of every dr
 - The page reads all 15,625 editions of a village, which takes about a third of a second, and
   doesn't offer a commission that none of them earns.
 - The edition is kept in the address. For each commission of each village, the browser's storage has
-  whether it was earned, the last book left half told and the last one finished. So a newer book of
-  either sort replaces the older, and Back doesn't undo that.
+  whether it was earned, the last book left half told, the last one finished and the last one that
+  earned it. So a newer book of each sort replaces the older, and Back doesn't undo that.
+- "Your editions" links to the winning book as "earned", and to the last finished one as "returned"
+  if it didn't win. An old save's finished book counts as its winner if it earns the commission.
 - A change to how villages are generated would change what old links show, so the tests refuse one.
 
 ## The code

@@ -1,5 +1,5 @@
 // What this browser remembers of each commission: whether it was earned, the last book left half
-// told, and the last one finished.
+// told, the last one finished, and the last one that earned it.
 import json { Json }
 import storage
 import ./rules/commission { Commission }
@@ -7,11 +7,28 @@ import ./rules/edition { Edition }
 import ./rules/story
 import ./rules/village { Number, Village }
 
-pub data Progress { is_earned: Bool = false, unfinished: Edition = [], finished: Edition = [] }
+pub data Progress {
+  is_earned: Bool = false,
+  unfinished: Edition = [],
+  finished: Edition = [],
+  winner: Edition = [],
+}
 
-// The books that the title page links to.
+// A save from an earlier release has no winner, but its finished book may be one.
+fn Progress.last_winner(self, village: Village, commission: Commission) -> Edition {
+  if commission.is_earned_by(village, @finished) { @finished } else { @winner }
+}
+
+// The books that the title page links to: the winner, and the last one finished if that's another.
 fn Progress.editions(self, village: Village, commission: Commission) -> List<Edition> {
-  if @finished.is_empty() { [] } else { [@finished] }
+  claim every later in 0..result.size { not result[..later].has(result[later]) }
+  claim @finished.is_empty() or result.has(@finished)
+
+  var books = List<Edition>()
+  winner = @last_winner(village, commission)
+  if not winner.is_empty() { books.push(winner) }
+  if not @finished.is_empty() and @finished != winner { books.push(@finished) }
+  books
 }
 
 spec fn Progress.winning_editions(self, village: Village, commission: Commission) -> [Edition] {
@@ -44,6 +61,7 @@ fn Progress.record(
 
   is_earned = commission.is_earned_by(village, after)
   @is_earned = @is_earned or is_earned
+  @winner = if is_earned { after } else { @last_winner(village, commission) }
   if after.size < story.chapter_count {
     @unfinished = after
   } else {

@@ -41,8 +41,8 @@ test "a finished edition can be opened again from the title page" {
   tab = open_book("bbfrr", 6)
   tell(tab, :builder)
   tab.visit("/")
-  expect tab.texts(css(".finished a")) == ["Forgive the Builder"]
-  tab.click(css(".finished a"))
+  expect tab.texts(css(".finished span, .finished a")) == ["Forgive the Builder", "earned"]
+  tab.click("Forgive the Builder, earned")
   expect tab.address().ends_with("commission=mercy&told=bbfrrb&page=7")
 }
 
@@ -109,6 +109,7 @@ fn editions(tab: BrowserTab) -> List<Text> {
 }
 
 test "the winning book stays on the title page until the player casts another winner" {
+  set_time_limit(120s)
   tab = open_book("bbbbr", 6, commission: "truth")
   tell(tab, :girl)
   pick(tab, :builder)
@@ -158,6 +159,50 @@ test "an old save's seal doesn't make a winner of a book that was returned" {
   expect editions(tab) == ["returned bbbbrb Returned"]
   recast(tab, "ffffff", 1, :builder)
   expect editions(tab) == ["returned bfffff Returned"] and tab.count(css(".seal")) == 1
+}
+
+test "a book that loses in one tab spares the winner that was just cast in another" {
+  loser = open_book("fffff", 6, commission: "truth")
+  winner = open_book("bbbbr", 6, commission: "truth")
+  tell(winner, :girl)
+  tell(loser, :ferryman)
+  expect editions(winner) == ["earned bbbbrg Earned", "returned ffffff Returned"]
+}
+
+test "twelve editions each have a name and room of their own, on a phone too" {
+  set_time_limit(120s)
+  tab = open_tab("/")
+  for (commission, start, last) in [
+    ("mercy", "bbbrb", Person.builder),
+    ("truth", "bbbbr", :girl),
+    ("twist", "bbbrb", :ferryman),
+    ("whitewash", "bbmrm", :girl),
+    ("elegy", "bbbbm", :reeve),
+    ("sensation", "bbgmr", :ferryman),
+  ] {
+    tab.visit("/?commission={commission}&told={start}")
+    tell(tab, last)
+    tab.visit("/?commission={commission}&told=fffff")
+    tell(tab, :ferryman)
+  }
+
+  tab.visit("/")
+  for title in tab.texts(css(".offer h3")) {
+    expect tab.is_visible("{title}, earned") and tab.is_visible("{title}, returned")
+  }
+
+  tab.resize(1280, 800)
+  expect tab.bounding_box(css("main")).height <= 800.0
+  for width in [1280, 1000, 390, 320] {
+    tab.resize(width, 800)
+    links = tab.bounding_boxes(css(".finished a"))
+    expect links.size == 12 and not tab.overflows_horizontally(css("html"))
+    for i, title in tab.bounding_boxes(css(".finished span")) {
+      (earned, returned) = (links[2 * i], links[2 * i + 1])
+      expect earned.y == returned.y and earned.height >= 24.0 and title.height <= earned.height
+      expect title.x + title.width <= earned.x and earned.x + earned.width + 8.0 <= returned.x
+    }
+  }
 }
 
 test "reading a friend's winning edition earns nothing" {

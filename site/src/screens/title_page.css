@@ -14,7 +14,7 @@ small { color: var(--faded); font-size: 0.85rem }
 .cast b { margin-top: 0.25rem; color: var(--person) }
 .cast small { font-style: italic }
 
-.offers { display: grid; align-content: center; gap: 0.4rem; padding: 2rem 2.6rem; font-size: 1.05rem }
+.offers { display: grid; align-content: center; gap: 0.4rem; padding: 1rem 2.6rem; font-size: 1.05rem }
 h2 { margin: 0; font-size: 2rem; font-weight: 400; line-height: 1.1 }
 .commissions { grid-template-columns: repeat(auto-fit, minmax(14rem, 1fr)); gap: 0.8rem; margin: 0.8rem 0 }
 
@@ -44,13 +44,22 @@ h3 { margin: 0; color: var(--red); font-size: 1.2rem }
 .bookmark { background: var(--pencil) }
 .seal { background: #2f6b45 }
 
-.finished { display: flex; flex-wrap: wrap; gap: 0.2rem 0.9rem; margin-bottom: 0.8rem; font-size: 1rem }
-.finished a { color: var(--red) }
+.finished { margin-bottom: 0.3rem; font-size: 1rem }
+.finished ul { grid-template-columns: repeat(auto-fill, minmax(min(17.5rem, 100%), 1fr)); gap: 0 1.6rem }
+.finished li { display: flex; align-items: baseline; gap: 0.7rem; border-top: 1px solid var(--rule) }
+.finished span { flex: 1 }
+.finished a { padding-block: 0.1rem }
+.earned { color: #2f6b45 }
+.returned { color: var(--red) }
 
 nav { display: grid; grid-template-columns: 1fr auto 1fr; align-items: center; gap: 0.4rem 0.8rem }
 nav p { display: grid; grid-area: 1 / 2; line-height: 1.3; text-align: center }
 nav a { color: var(--red); white-space: nowrap }
 .next { grid-column: 3; justify-self: end }
+
+@media (max-width: 62rem) {
+  .offers { padding-block: 2rem }
+}
 
 @media (max-width: 40rem) {
   .spread { margin-top: 0.5rem }

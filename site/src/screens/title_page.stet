@@ -3,6 +3,7 @@ import ../art/people { Portrait }
 import ../art/plate { Frontispiece }
 import ../place { Place }
 import ../rules/commission { Commission }
+import ../rules/edition { Edition }
 import ../rules/story { Person }
 import ../rules/survey { Survey, edition_count }
 import ../rules/village { Number, Village }
@@ -83,21 +84,27 @@ view FinishedEditions(village: Village) {
     Commission.all.filter(commission => not shelf.editions(village, commission).is_empty())
 
   if not @commissions.is_empty() {
-    <p class="finished">
+    <div class="finished">
       <b>"Your editions:"</b>
-      for commission in @commissions {
-        for i, edition in shelf.editions(village, commission) key i {
-          <a
-            href={
-              Place { number: village.number, commission, edition, page: place.review_page }.href()
+      <ul>
+        for commission in @commissions {
+          <li>
+            <span>{briefs.title(commission)}</span>
+            for i, edition in shelf.editions(village, commission) key i {
+              <EditionLink village={village} commission={commission} edition={edition}/>
             }
-          >
-            {briefs.title(commission)}
-          </a>
+          </li>
         }
-      }
-    </p>
+      </ul>
+    </div>
   }
+}
+
+view EditionLink(village: Village, commission: Commission, edition: Edition) {
+  mark: Literal = if commission.is_earned_by(village, edition) { "earned" } else { "returned" }
+  review = Place { number: village.number, commission, edition, page: place.review_page }
+
+  <a class={mark} href={review.href()} aria-label="{briefs.title(commission)}, {mark}">{mark}</a>
 }
 
 view Villages(number: Number) {
