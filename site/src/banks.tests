@@ -16,3 +16,34 @@ test "Maren's chin is clear of Aldous's hat when they have the same sympathy" {
     expect gap(faces[0], faces[1]) >= 5.0
   }
 }
+
+// A face only ever moves sideways, so lanes that are clear here are clear at any sympathy.
+test "each face keeps to its own lane, with its number, whoever has the ring" {
+  set_time_limit(120s)
+  (told, favorite) = each(
+    ("bbbbbb", "builder"),
+    ("mfrbbb", "reeve"),
+    ("mmfmmb", "miller"),
+    ("ffbbmr", "ferryman"),
+    ("fgrfbb", "girl"),
+  )
+  tab = open_book(told, 6, village: 7)
+  expect tab.count(css(".person-{favorite} .favor")) == 1
+  for width in [1280, 390] {
+    tab.resize(width, 800)
+    walkers = tab.bounding_boxes(css(".walker"))
+    expect walkers.size == 5
+    for i in 1..5 { expect gap(walkers[i - 1], walkers[i]) >= 2.0 }
+  }
+}
+
+// A long chapter may run past the window, but the page with the chart mustn't be what does it.
+test "the chart leaves the open book inside a 1280 by 800 window" {
+  set_time_limit(120s)
+  tab = open_book("b", 1, commission: "twist")
+  tab.resize(1280, 800)
+  expect tab.bounding_box(css("main")).height <= 800.0
+  tab.visit("/?village=7&commission=twist&told=gmrfbb&page=7")
+  book = tab.bounding_box(css("main > .spread"))
+  expect book.y + book.height <= 800.0
+}
