@@ -95,6 +95,7 @@ to read them for before you record the new fingerprint.
 
 The commissions, the counts of winning editions, the hints, the slips, and all that the page draws
 are only tested. printing.tests reads back the prose and the drawing of every draft of two villages.
+banks.tests measures the river chart in Chromium, where each face has a lane to itself.
 
 ## Choices that the brief left open
 

@@ -8,7 +8,10 @@ import ./people { Head }
 
 const midstream = 172
 const stride = 13
-const lane_height = 29
+
+// This leaves room between one person's ring and the next one's tall hat.
+const lane_height = 39
+const bank_height = 5 * lane_height
 
 // The river ends just short of the sympathy that it takes for the reader to care.
 const half_river = opinion.conviction * stride - stride / 2
@@ -16,12 +19,12 @@ const half_river = opinion.conviction * stride - stride / 2
 pub view Banks(reader: Reader) {
   live suspect_label = if reader.knows_of_the_fall() { "blamed" } else { "watched" }
 
-  <svg class="banks" viewBox="0 0 540 172" role="list" aria-label="What the reader thinks">
-    <rect class="far-bank" x="58" y="22" width={midstream - 58} height="148" rx="6"/>
-    <rect class="near-bank" x={midstream} y="22" width="204" height="148" rx="6"/>
+  <svg class="banks" viewBox="0 0 540 {bank_height + 24}" role="list" aria-label="What the reader thinks">
+    <rect class="far-bank" x="58" y="22" width={midstream - 58} height={bank_height} rx="6"/>
+    <rect class="near-bank" x={midstream} y="22" width="204" height={bank_height} rx="6"/>
     <path
       class="river"
-      d="M{midstream - half_river} 22 q-6 18 0 37 t0 37 t0 37 t0 37 h{2 * half_river} q6 -18 0 -37 t0 -37 t0 -37 t0 -37 Z"
+      d="M{midstream - half_river} 22 q-6 18 0 {lane_height} {"t0 {lane_height} ".repeat(4)}h{2 * half_river} q6 -18 0 -{lane_height} {"t0 -{lane_height} ".repeat(4)}Z"
     />
     <g class="headings" aria-hidden="true">
       <text x="58" y="14">"The far side"</text>
@@ -29,7 +32,7 @@ pub view Banks(reader: Reader) {
       <text x="394" y="14">"Suspicion"</text>
     </g>
     for row, person in Person.all key row {
-      <g transform="translate(0 {39 + row * lane_height})">
+      <g transform="translate(0 {43 + row * lane_height})">
         <Lane opinion={reader.opinion()} person={person} suspect_label={@suspect_label}/>
       </g>
     }
@@ -59,7 +62,7 @@ view Lane(opinion: Opinion, person: Person, suspect_label: Str) {
       <g transform="scale(.56)">
         <Head person={person} mood={if @sympathy < 0 { :scowling } else { :calm }}/>
       </g>
-      <text class="sympathy" x="19" y="-2">{marginalia.signed(@sympathy)}</text>
+      <text class="sympathy" x="21" y="-2">{marginalia.signed(@sympathy)}</text>
     </g>
     <rect class="bar" x="394" y="-6" width={@bar_width} height="12"/>
     <text class="suspicion" x="399" y="4" style.translate="{@bar_width}px">
