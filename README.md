@@ -16,15 +16,6 @@ It's written in Stet, whose pages are experimental. It has been tried only in Ch
     stet test           # runs the tests, a few of which need Chromium
     stet release        # writes the site to site/dist
 
-## Open questions for the owner
-
-1. **May a friend gossip about what they'd never print?** They do in about a third of the villages.
-   In village 2, Bess's fifth chapter has Jory's lapse from Aldous, who loves him. Stopping that
-   would change what old links show.
-2. **Should witnesses be chosen by where they were?** They're drawn by lot, so on the night of the
-   fall someone may be at the river and also see what happens at the hall. That too would change
-   old links.
-
 ## The rules that it keeps
 
 The proofs hold for every village and edition, for calls that return. They're about *passages*: which
@@ -103,7 +94,10 @@ banks.tests measures the river chart in Chromium, where each face has a lane to 
   Hearsay discloses one, so a witness who confirms it later is no surprise.
 - Narrators leave things out and add their opinions, but never invent an event. The weather, the
   state of the bridge and Wil's death are common knowledge once they've happened.
-- The reader first learns of the fall in chapter 5. Until then they have misgivings and watch a
+- A friend may gossip about what they'd never print. In village 2, Bess's fifth chapter has Jory's
+  lapse from Aldous, who loves him.
+- Witnesses are drawn by lot, so one may see things in two places on one night.
+- The reader first learns of the fall in chapter 5. Until then they have only misgivings, and watch a
   suspect, but blame nobody.
 - The ticks follow the whole edition, whichever page is open. The reader never sees them.
 - An alibi explains an errand without retelling it, since its narrator may not know of the errand.
@@ -127,5 +121,5 @@ banks.tests measures the river chart in Chromium, where each face has a lane to 
 | place.stet, shelf.stet | The address, and what's saved |
 
 The page uses Stet's look, tabs, dialog, toasts and data table. It leaves out tooltips, since every
-label is in plain view, and shortcuts, since the tabs' arrow keys
-already move among the witnesses.
+label is in plain view, and shortcuts, since the tabs' arrow keys already move among the witnesses.
+"Your editions" is a plain list of links, with nothing to sort or search.
