@@ -19,7 +19,12 @@ const half_river = opinion.conviction * stride - stride / 2
 pub view Banks(reader: Reader) {
   live suspect_label = if reader.knows_of_the_fall() { "blamed" } else { "watched" }
 
-  <svg class="banks" viewBox="0 0 540 {bank_height + 24}" role="list" aria-label="What the reader thinks">
+  <svg
+    class="banks"
+    viewBox="0 0 540 {bank_height + 24}"
+    role="list"
+    aria-label="What the reader thinks"
+  >
     <rect class="far-bank" x="58" y="22" width={midstream - 58} height={bank_height} rx="6"/>
     <rect class="near-bank" x={midstream} y="22" width="204" height={bank_height} rx="6"/>
     <path
