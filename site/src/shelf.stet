@@ -44,7 +44,7 @@ fn Progress.record(
   after: Edition,
 ) {
   spec wins = commission.is_earned_by(village, after)
-  claim @unfinished == after or @finished == after
+  claim if after.size < story.chapter_count { @unfinished == after } else { @finished == after }
   claim @is_earned == (old @is_earned or wins)
 
   // A winning book goes on the title page, and nothing but another takes it off.
