@@ -16,6 +16,25 @@ It's written in Stet, whose pages are experimental. It has been tried only in Ch
     stet test           # runs the tests, a few of which need Chromium
     stet release        # writes the site to site/dist
 
+## The blue pencil
+
+- A book may have three marks, one at most in a chapter, and only in a chapter that has a narrator.
+- A *cut* strikes one passage, and the rest close up. A *question* strikes one, and puts in its place
+  the narrator's answer about one of the five. Neither can strike the opening or an only passage.
+- The answer is the most pressing thing about that person that the narrator knows, would tell in that
+  chapter, and left out of the unmarked draft. If there's none, they have "nothing more to tell",
+  whether they're ignorant or hiding something.
+- The struck gist stays on the open book, and nowhere in the finished one. A mark can be rubbed out,
+  and recasting a chapter rubs out its mark alone.
+- `marks=33.41r` in the address cuts passage 3 of chapter 3, and replaces passage 1 of chapter 4 with
+  the answer about the reeve. Numbers are the unmarked draft's. Entries are read from the left, and a
+  malformed or forbidden one is skipped, but a question with no answer becomes a cut.
+- Making or rubbing out a mark saves as casting does. A winner never displaces one with fewer marks,
+  but is listed after it, as the last book finished.
+- A hint never proposes a mark. It keeps the player's marks and those chapters' narrators, and if no
+  such edition wins, it says to rub out the mark in the latest chapter. The title page counts and
+  offers commissions by unmarked editions.
+
 ## The rules that it keeps
 
 The proofs hold for every village and edition, for calls that return. They're about *passages*: which
