@@ -24,7 +24,7 @@ pub spec fn is_honest(
 }
 
 // Whether the passage is colored as the narrator's loyalties would have it.
-spec fn is_in_character(passage: Passage, village: Village, narrator: Person) -> Bool {
+pub spec fn is_in_character(passage: Passage, village: Village, narrator: Person) -> Bool {
   actor = passage.scene.actor
   (passage.slant == :own) == (actor == narrator)
     and (passage.slant == :fond) == (actor == village.loyalty(narrator).loves)
@@ -32,7 +32,7 @@ spec fn is_in_character(passage: Passage, village: Village, narrator: Person) ->
 }
 
 // People hide their own guilt and grief, a friend's guilt, and an enemy's excuses.
-spec fn would_hide(scene: Scene, village: Village, narrator: Person) -> Bool {
+pub spec fn would_hide(scene: Scene, village: Village, narrator: Person) -> Bool {
   loyalty = village.loyalty(narrator)
   match scene.kind {
     :cause | :lapse | :cover_up => scene.actor == narrator or scene.actor == loyalty.loves
@@ -66,13 +66,50 @@ pub fn narrate(village: Village, narrator: Person, chapter: Chapter) -> Account 
     chapter == story.inquest or not would_hide(passage.scene, village, narrator)
   }
 
-  var candidates = village.events.filter_map(event => consider(event, village, narrator, chapter))
-  candidates.sort_by(candidate => -candidate.urgency)
+  var candidates = most_pressing_first(village, narrator, chapter)
   candidates.truncate(passages_in_a_chapter)
 
   // A storyteller saves the weightiest thing for last.
   candidates.reverse()
   Account { chapter, narrator, passages: candidates.map(candidate => candidate.passage) }
+}
+
+// What the narrator adds when they're asked about someone. Returns none if they have nothing more
+// to tell, which doesn't say whether they're ignorant or hiding something.
+pub fn answer(village: Village, narrator: Person, chapter: Chapter, about: Person) -> Passage? {
+  spec told = narrate(village, narrator, chapter).passages
+  claim if result is some(passage) {
+    passage.scene.actor == about and every other in told { other.scene != passage.scene }
+  }
+
+  // A question gets nothing out of a narrator that a draft couldn't have had.
+  claim if result is some(passage) {
+    is_honest(passage, village, narrator, chapter)
+      and is_in_character(passage, village, narrator)
+      and (chapter == story.inquest or not would_hide(passage.scene, village, narrator))
+  }
+
+  // There's no answer only if the draft has all that they'd tell of that person.
+  claim if result is none {
+    every event in village.events {
+      if event.scene.actor == about and can_tell(event, village, narrator, chapter) {
+        any passage in told { passage.scene == event.scene }
+      }
+    }
+  }
+
+  draft = narrate(village, narrator, chapter)
+  most_pressing_first(village, narrator, chapter)
+    .first_where(candidate => {
+      scene = candidate.passage.scene
+      scene.actor == about and draft.passages.all(passage => passage.scene != scene)
+    })?.passage
+}
+
+fn most_pressing_first(village: Village, narrator: Person, chapter: Chapter) -> List<Candidate> {
+  var candidates = village.events.filter_map(event => consider(event, village, narrator, chapter))
+  candidates.sort_by(candidate => -candidate.urgency)
+  candidates
 }
 
 // Returns none if the narrator doesn't know of the event, or won't speak of it.
