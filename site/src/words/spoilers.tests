@@ -1,5 +1,5 @@
 // Each chapter is told at the time, so no words that it can print may know what's still to come.
-import ../rules/narration { narrate }
+import ../rules/narration { answer, narrate }
 import ../rules/story { Account, Chapter, Kind, Passage, Person, Scene, Slant, Source }
 import ../rules/village { Number, Village }
 import ./names
@@ -60,7 +60,8 @@ test "no scene is told earlier than its words were written for" (number: Number)
   village = Village(number)
   for narrator in Person.all {
     for chapter in 1..=6 {
-      for passage in narrate(village, narrator, chapter).passages {
+      answers = Person.all.filter_map(about => answer(village, narrator, chapter, about))
+      for passage in narrate(village, narrator, chapter).passages + answers {
         expect chapter >= earliest(passage.scene.kind, passage.slant)
       }
     }
