@@ -3,7 +3,7 @@
 import json { Json }
 import storage
 import ./rules/commission { Commission }
-import ./rules/edition { Edition }
+import ./rules/edition { Edition, Narrators }
 import ./rules/story
 import ./rules/village { Number, Village }
 
@@ -70,7 +70,33 @@ fn Progress.record(
   }
 }
 
-data Shelf { books: Map<Text, Progress> = Map() }
+// Progress as it's stored.
+data Saved {
+  is_earned: Bool = false,
+  unfinished: Narrators = [],
+  finished: Narrators = [],
+  winner: Narrators = [],
+}
+
+fn Saved.of(progress: Progress) -> Saved {
+  Saved {
+    is_earned: progress.is_earned,
+    unfinished: progress.unfinished.map(choice => choice.narrator),
+    finished: progress.finished.map(choice => choice.narrator),
+    winner: progress.winner.map(choice => choice.narrator),
+  }
+}
+
+fn Saved.progress(self) -> Progress {
+  Progress {
+    is_earned: @is_earned,
+    unfinished: edition.unmarked(@unfinished),
+    finished: edition.unmarked(@finished),
+    winner: edition.unmarked(@winner),
+  }
+}
+
+data Shelf { books: Map<Text, Saved> = Map() }
 Shelf is Json
 
 live saved = storage.slot("shelf", Shelf {})
@@ -78,7 +104,7 @@ live saved = storage.slot("shelf", Shelf {})
 fn label(number: Number, commission: Commission) -> Text { "{number}/{commission.name}" }
 
 pub fn progress(number: Number, commission: Commission) -> Progress {
-  @saved.value.books.get(label(number, commission)) else Progress {}
+  (@saved.value.books.get(label(number, commission)) else Saved {}).progress()
 }
 
 pub fn editions(village: Village, commission: Commission) -> List<Edition> {
@@ -88,7 +114,9 @@ pub fn editions(village: Village, commission: Commission) -> List<Edition> {
 // This is called only when the player casts a chapter, so opening a friend's link earns nothing.
 pub fn keep(village: Village, commission: Commission, before: Edition, after: Edition) {
   book = label(village.number, commission)
-  @saved.change(
-    shelf => shelf.books.get_or_insert(book, Progress {}).record(village, commission, before, after)
-  )
+  @saved.change(shelf => {
+    var latest = (shelf.books.get(book) else Saved {}).progress()
+    latest.record(village, commission, before, after)
+    shelf.books[book] = Saved.of(latest)
+  })
 }

@@ -1,6 +1,6 @@
 // The responses that a player can set out to earn from the reader.
 import ./edition { Edition }
-import ./narration { narrate }
+import ./pencil { Choice, printed }
 import ./reader { Reader }
 import ./story { Person, Scene }
 import ./village { Village }
@@ -60,16 +60,16 @@ pub fn Term.tick(self, village: Village, reader: Reader) -> Tick {
 
 // Until a book is finished, its ticks say nothing that its chapters haven't: two villages whose
 // chapters read alike get the same tick for a term, whoever is really to blame in each.
-pub proof fn ticks_keep_the_secret(term: Term, one: Village, other: Village, narrators: [Person]) {
-  require narrators.size < story.chapter_count
-  require every i in 0..narrators.size {
-    narrate(one, narrators[i], i + 1) == narrate(other, narrators[i], i + 1)
+pub proof fn ticks_keep_the_secret(term: Term, one: Village, other: Village, choices: [Choice]) {
+  require choices.size < story.chapter_count
+  require every i in 0..choices.size {
+    printed(one, choices[i], i + 1) == printed(other, choices[i], i + 1)
   }
 
-  claim term.tick(one, edition.reader_of(one, narrators))
-    == term.tick(other, edition.reader_of(other, narrators))
+  claim term.tick(one, edition.reader_of(one, choices))
+    == term.tick(other, edition.reader_of(other, choices))
 
-  edition.no_reading_between_the_lines(one, other, narrators)
+  edition.no_reading_between_the_lines(one, other, choices)
 }
 
 // Whether the term holds of the reader as they are now.

@@ -1,81 +1,92 @@
-// An edition is a choice of narrator for each chapter so far. Everything else is worked out from
-// that, so recasting a chapter leaves no trace of the version that it replaces.
-import ./narration { narrate }
+// An edition is a choice of narrator for each chapter so far, with the editor's marks. Everything
+// else is worked out from that, so a change leaves no trace of the version that it replaces.
+import ./narration
+import ./pencil { Choice, printed }
 import ./reader { Reader }
 import ./story { Chapter, Person, Scene }
 import ./village { Village }
 
-pub type Edition = List<Person> where it.size <= story.chapter_count
+pub const marks_allowed = 3
+
+pub type Edition = List<Choice>
+  where it.size <= story.chapter_count and mark_count(it) <= marks_allowed
+
+pub type Narrators = List<Person> where it.size <= story.chapter_count
+
+pub fn unmarked(narrators: [Person]) -> Edition { narrators.map(narrator => Choice { narrator }) }
+
+pub fn mark_count(choices: [Choice]) -> Int { choices.count(choice => choice.mark is not none) }
 
 // Gives a chapter to a narrator, provided that all the chapters before it have one.
 pub fn cast(take edition: Edition, chapter: Chapter, narrator: Person) -> Edition {
-  if chapter <= edition.size { edition[chapter - 1] = narrator }
-  if chapter == edition.size + 1 { edition.push(narrator) }
+  // Recasting a chapter rubs out its mark alone.
+  claim if chapter <= edition.size + 1 { result[chapter - 1] == Choice { narrator, mark: none } }
+  claim every i in 0..6 { i == chapter - 1 or result.get(i) == edition.get(i) }
+
+  if chapter <= edition.size { edition[chapter - 1] = Choice { narrator } }
+  if chapter == edition.size + 1 { edition.push(Choice { narrator }) }
   edition
 }
 
-// Whether the scene is in any of these narrators' chapters.
-spec fn is_printed(scene: Scene, village: Village, narrators: [Person]) -> Bool {
-  require narrators.size <= story.chapter_count
+// Whether the scene is in any of these chapters.
+spec fn is_printed(scene: Scene, village: Village, choices: [Choice]) -> Bool {
+  require choices.size <= story.chapter_count
 
-  any i in 0..narrators.size {
-    any passage in narrate(village, narrators[i], i + 1).passages { passage.scene == scene }
+  any i in 0..choices.size {
+    any passage in printed(village, choices[i], i + 1).passages { passage.scene == scene }
   }
 }
 
-// The reader who has read these narrators' chapters, in order.
-pub fn reader_of(village: Village, narrators: [Person]) -> Reader {
-  require narrators.size <= story.chapter_count
-  claim result.narrators == narrators
+// The reader who has read these chapters, in order.
+pub fn reader_of(village: Village, choices: [Choice]) -> Reader {
+  require choices.size <= story.chapter_count
+  claim result.narrators == choices.map(choice => choice.narrator)
 
   // All that reaches the reader was known, by that chapter, to the chapter's narrator.
   claim every note in result.notes {
-    narrators.get(note.chapter - 1) == note.narrator
+    choices.get(note.chapter - 1)?.narrator == note.narrator
       and narration.is_honest(note.passage, village, note.narrator, note.chapter)
   }
 
   // The reader gets each chapter whole and in order, so each note stands beside its own passage.
-  claim every i in 0..narrators.size {
-    result.notes_on(i + 1).map(note => note.passage)
-      == narrate(village, narrators[i], i + 1).passages
+  claim every i in 0..choices.size {
+    result.notes_on(i + 1).map(note => note.passage) == printed(village, choices[i], i + 1).passages
   }
 
   // The reader knows all that these chapters print, and nothing else.
-  claim every scene: Scene { result.knows(scene) == is_printed(scene, village, narrators) }
+  claim every scene: Scene { result.knows(scene) == is_printed(scene, village, choices) }
 
-  last = narrators.last() else return Reader()
-  var reader = reader_of(village, narrators[..narrators.size - 1])
-  reader.read(narrate(village, last, narrators.size))
+  last = choices.last() else return Reader()
+  var reader = reader_of(village, choices[..choices.size - 1])
+  reader.read(printed(village, last, choices.size))
   reader
 }
 
 // The notes and opinions on the first chapters are those of a reader who never saw the rest.
-pub proof fn no_reading_ahead(village: Village, narrators: [Person], read: Size) {
-  require read <= narrators.size <= story.chapter_count
+pub proof fn no_reading_ahead(village: Village, choices: [Choice], read: Size) {
+  require read <= choices.size <= story.chapter_count
 
-  spec whole = reader_of(village, narrators)
-  spec early = reader_of(village, narrators[..read])
+  spec whole = reader_of(village, choices)
+  spec early = reader_of(village, choices[..read])
   claim every i in 0..read { whole.opinions[i] == early.opinions[i] }
   claim early.notes.size <= whole.notes.size
   claim every i in 0..early.notes.size { whole.notes[i] == early.notes[i] }
 
-  if read < narrators.size {
-    no_reading_ahead(village, narrators[..narrators.size - 1], read)
-  }
+  if read < choices.size { no_reading_ahead(village, choices[..choices.size - 1], read) }
 }
 
 // What was never printed can't sway the reader: two villages whose chapters read alike get the same
 // notes and opinions, whoever is really to blame in each.
-pub proof fn no_reading_between_the_lines(one: Village, other: Village, narrators: [Person]) {
-  require narrators.size <= story.chapter_count
-  require every i in 0..narrators.size {
-    narrate(one, narrators[i], i + 1) == narrate(other, narrators[i], i + 1)
+pub proof fn no_reading_between_the_lines(one: Village, other: Village, choices: [Choice]) {
+  require choices.size <= story.chapter_count
+  require every i in 0..choices.size {
+    printed(one, choices[i], i + 1) == printed(other, choices[i], i + 1)
   }
 
-  claim reader_of(one, narrators) == reader_of(other, narrators)
+  claim reader_of(one, choices) == reader_of(other, choices)
 
-  if not narrators.is_empty() {
-    no_reading_between_the_lines(one, other, narrators[..narrators.size - 1])
+  if not choices.is_empty() {
+    no_reading_between_the_lines(one, other, choices[..choices.size - 1])
   }
 }
 
@@ -83,24 +94,24 @@ pub proof fn no_reading_between_the_lines(one: Village, other: Village, narrator
 // earlier chapter prints, and that isn't higher up in this one.
 pub proof fn surprised_by_first_printing(
   village: Village,
-  narrators: [Person],
+  choices: [Choice],
   chapter: Chapter,
   position: Size,
 ) {
-  require chapter <= narrators.size <= story.chapter_count
-  require position < narrate(village, narrators[chapter - 1], chapter).passages.size
+  require chapter <= choices.size <= story.chapter_count
+  require position < printed(village, choices[chapter - 1], chapter).passages.size
 
-  spec passages = narrate(village, narrators[chapter - 1], chapter).passages
+  spec passages = printed(village, choices[chapter - 1], chapter).passages
   spec scene = passages[position].scene
-  spec reader = reader_of(village, narrators)
+  spec reader = reader_of(village, choices)
   claim reader.notes_on(chapter)[position].is_surprise
     == (scene.kind is :burden | :cause | :lapse | :alibi | :cover_up
-      and not is_printed(scene, village, narrators[..chapter - 1])
+      and not is_printed(scene, village, choices[..chapter - 1])
       and every above in 0..position { passages[above].scene != scene })
 
-  spec before = reader_of(village, narrators[..narrators.size - 1])
-  if chapter < narrators.size {
-    surprised_by_first_printing(village, narrators[..narrators.size - 1], chapter, position)
+  spec before = reader_of(village, choices[..choices.size - 1])
+  if chapter < choices.size {
+    surprised_by_first_printing(village, choices[..choices.size - 1], chapter, position)
     prove reader.notes_on(chapter) == before.notes_on(chapter)
   } else {
     prove before.notes_on(chapter).is_empty()

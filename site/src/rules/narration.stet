@@ -4,7 +4,7 @@ import ./event { Event }
 import ./story { Account, Chapter, Kind, Passage, Person, Scene, Slant }
 import ./village { Village }
 
-const passages_in_a_chapter = 3
+pub const passages_in_a_chapter = 3
 const weight_of_news = 5
 
 type Candidate { passage: Passage, urgency: Int }

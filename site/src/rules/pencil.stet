@@ -3,15 +3,17 @@ import ./narration { answer, narrate }
 import ./story { Account, Chapter, Person }
 import ./village { Village }
 
-// A mark strikes the passage at this position of the unmarked draft, counted from 0. If it asks
-// about someone it's a question, and otherwise it's a cut.
-pub data Mark { position: Size, about: Person? = none }
+pub type Position = Int where 0 <= it < narration.passages_in_a_chapter
+
+// A mark strikes the passage at this position of the unmarked draft. If it asks about someone it's
+// a question, and otherwise it's a cut.
+pub data Mark { position: Position, about: Person? = none }
 
 // What the editor has decided about one chapter.
 pub data Choice { narrator: Person, mark: Mark? = none }
 
 // A chapter's only passage can't be struck.
-pub fn can_strike(draft: Account, position: Size) -> Bool {
+pub fn can_strike(draft: Account, position: Position) -> Bool {
   draft.passages.size > 1 and position < draft.passages.size
 }
 

@@ -20,7 +20,10 @@ test "a chapter's only passage can't be struck, and nor can one that isn't there
   draft = narrate(village, :reeve, 1)
   expect draft.passages.size == 1
   expect printed(village, Choice { narrator: :reeve, mark: Mark { position: 0 } }, 1) == draft
-  expect the_rain(Mark { position: 3, about: :reeve }) == the_rain(none)
+
+  short = narrate(Village(1), :builder, 1)
+  expect short.passages.size == 2
+  expect printed(Village(1), Choice { narrator: :builder, mark: Mark { position: 2 } }, 1) == short
 }
 
 test "no mark leaves the struck scene in its chapter, or tells a scene twice there" (

@@ -1,8 +1,9 @@
 // Reads every edition of a village, so that the page never offers a commission that can't be
 // earned, and can give advice on one that can.
 import ./commission { Commission }
-import ./edition { Edition }
+import ./edition { Narrators }
 import ./narration { narrate }
+import ./pencil { Choice }
 import ./reader { Reader }
 import ./story { Account, Chapter, Person }
 import ./village { Village }
@@ -11,7 +12,7 @@ pub const edition_count = Person.all.size.pow(story.chapter_count)
 
 pub data Advice { chapter: Chapter, narrator: Person }
 
-pub type Survey { winners: Map<Commission, List<Edition>> }
+pub type Survey { winners: Map<Commission, List<Narrators>> }
 
 pub fn Survey.new(village: Village) -> Survey {
   drafts = List.filled_by(
@@ -48,16 +49,16 @@ pub fn Survey.ways_to_earn(self, commission: Commission) -> Int {
 
 // The first step toward a winning edition that keeps as many of the chosen narrators as any does.
 // Returns none if the edition has won already, or if none can.
-pub fn Survey.advice(self, commission: Commission, chosen: [Person]) -> Advice? {
+pub fn Survey.advice(self, commission: Commission, chosen: [Choice]) -> Advice? {
   winners = try @winners.get(commission)
   nearest = try winners.min_by(winner => steps_to(winner, chosen).size)
   steps_to(nearest, chosen).first()
 }
 
-fn steps_to(winner: Edition, chosen: [Person]) -> List<Advice> {
+fn steps_to(winner: Narrators, chosen: [Choice]) -> List<Advice> {
   var steps = List<Advice>()
   for i, narrator in winner {
-    if chosen.get(i) != narrator { steps.push(Advice { chapter: i + 1, narrator }) }
+    if chosen.get(i)?.narrator != narrator { steps.push(Advice { chapter: i + 1, narrator }) }
   }
 
   steps

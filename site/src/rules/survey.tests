@@ -9,7 +9,7 @@ test "the count agrees with reading each edition from the start" {
   var ways = 0
   for code in 0..15_625 {
     narrators = List.filled_by(6, i => Person.all[code / 5.pow(i) % 5])
-    opinion = edition.reader_of(village, narrators).opinion()
+    opinion = edition.reader_of(village, edition.unmarked(narrators)).opinion()
     if opinion.suspect() == :builder and opinion.side() == :builder { ways += 1 }
   }
 
@@ -20,7 +20,7 @@ test "following the advice earns any commission in six steps, even after a bad s
   village = Village(each(1, 2, 5))
   survey = Survey(village)
   for commission in Commission.all {
-    var chosen: List<Person> = [:reeve, :reeve, :reeve]
+    var chosen = edition.unmarked([:reeve, :reeve, :reeve])
     for _ in 0..6 {
       advice = survey.advice(commission, chosen) else break
       chosen = edition.cast(chosen, advice.chapter, advice.narrator)

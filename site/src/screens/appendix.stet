@@ -1,5 +1,6 @@
 // What follows the review: the player's own edition, or the truth.
 import widgets/tabs
+import ../rules/edition { Edition }
 import ../rules/reader { Reader }
 import ../rules/village { Village }
 import ./chronicle { Chronicle }
@@ -10,7 +11,7 @@ table Part | title: Str {
   truth    | "What really happened (spoilers)"
 }
 
-pub view Appendix(village: Village, reader: Reader) {
+pub view Appendix(village: Village, edition: Edition, reader: Reader) {
   var open = Part.edition
 
   <div class="appendix">
@@ -25,7 +26,7 @@ pub view Appendix(village: Village, reader: Reader) {
     </tabs.Tabs>
     <tabs.Panel id="appendix" class="panel">
       match @open {
-        :edition => <WholeBook village={village} reader={reader}/>
+        :edition => <WholeBook village={village} edition={edition} reader={reader}/>
         :truth => <Chronicle village={village} reader={reader}/>
       }
     </tabs.Panel>

@@ -13,8 +13,8 @@ pub view Contents(here: Place) {
     <nav aria-label="Chapters">
       for chapter in 1..=story.chapter_count {
         <Entry here={here} page={chapter} title={names.of_chapter(chapter)}>
-          if here.edition.get(chapter - 1) is some(narrator) {
-            <Portrait person={narrator}/>
+          if here.edition.get(chapter - 1) is some(choice) {
+            <Portrait person={choice.narrator}/>
           } else {
             <span class="blank">"{chapter}"</span>
           }

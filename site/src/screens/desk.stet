@@ -5,7 +5,7 @@ import ../art/banks { Banks }
 import ../art/plate { Plate }
 import ../place { Place }
 import ../rules/edition
-import ../rules/narration { narrate }
+import ../rules/pencil { Choice, printed }
 import ../rules/story { Chapter, Person }
 import ../rules/village { Village }
 import ../shelf
@@ -16,9 +16,13 @@ import ./witnesses { Witnesses }
 pub view Desk(village: Village, here: Place, chapter: Chapter) {
   // This is whose draft is being looked at, until it's given to the reader.
   var picked: Person? = none
-  live narrator: Person = @picked else here.edition.get(chapter - 1) else :builder
-  live account = narrate(village, @narrator, chapter)
-  live is_read = here.edition.get(chapter - 1) == @narrator
+  live chosen = here.edition.get(chapter - 1)
+  live narrator: Person = @picked else @chosen?.narrator else :builder
+  live is_read = @chosen?.narrator == @narrator
+
+  // A mark belongs to the draft that it was made on.
+  live mark = if @is_read { @chosen?.mark } else { none }
+  live account = printed(village, Choice { narrator: @narrator, mark: @mark }, chapter)
 
   // On turning back, the reader is shown as they were then, with no word of the later chapters.
   live reader =

@@ -23,7 +23,7 @@ pub view Ending(village: Village, commission: Commission, reader: Reader, here: 
       <Outcome village={village} commission={commission} reader={reader} here={here}/>
     </div>
   </div>
-  <Appendix village={village} reader={reader}/>
+  <Appendix village={village} edition={here.edition} reader={reader}/>
 }
 
 view Cover(number: Number, reader: Reader) {

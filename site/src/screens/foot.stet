@@ -7,7 +7,7 @@ import ../rules/story { Chapter, Person }
 import ../words/marginalia
 
 pub view Foot(reader: Reader, here: Place, chapter: Chapter, narrator: Person, on.give) {
-  live chosen = here.edition.get(chapter - 1)
+  live chosen = here.edition.get(chapter - 1)?.narrator
 
   <footer>
     <div class="thought">

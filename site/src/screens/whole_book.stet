@@ -2,7 +2,8 @@
 import browser
 import widgets/toasts
 import ../art/plate { Plate }
-import ../rules/narration { narrate }
+import ../rules/edition { Edition }
+import ../rules/pencil { printed }
 import ../rules/reader { Reader }
 import ../rules/village { Village }
 import ../words/manuscript
@@ -19,9 +20,8 @@ action copy_link() {
   }
 }
 
-pub view WholeBook(village: Village, reader: Reader) {
-  live chapters =
-    List.filled_by(reader.narrators.size, i => narrate(village, reader.narrators[i], i + 1))
+pub view WholeBook(village: Village, edition: Edition, reader: Reader) {
+  live chapters = List.filled_by(edition.size, i => printed(village, edition[i], i + 1))
 
   fn download() {
     Files.download(

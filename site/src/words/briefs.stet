@@ -1,6 +1,6 @@
 // How the publisher words each commission. None of this names the culprit.
 import ../rules/commission { Commission, Term }
-import ../rules/story { Person }
+import ../rules/pencil { Choice }
 import ../rules/survey { Survey }
 
 pub table title(commission: Commission) -> Str {
@@ -42,7 +42,7 @@ pub table difficulty(ways: Int) -> Str {
   else      => "Gentle"
 }
 
-pub fn hint(commission: Commission, chosen: [Person], survey: Survey) -> Text {
+pub fn hint(commission: Commission, chosen: [Choice], survey: Survey) -> Text {
   if survey.ways_to_earn(commission) == 0 {
     return "No edition of this village earns this commission."
   }

@@ -1,23 +1,24 @@
 import ../rules/edition { reader_of }
 import ../rules/narration { narrate }
-import ../rules/story { Person, Scene }
+import ../rules/pencil { Choice, printed }
+import ../rules/story { Scene }
 import ../rules/village { Number, Village }
 import ./spoilers { spoilers }
 import ./telltales { leaks }
 
 test "all that's printed by the end of a chapter keeps to the scenes that were told by then" (
   number: Number,
-  narrators: [Person; 6],
+  choices: [Choice; 6],
 ) {
   village = Village(number)
-  finished = reader_of(village, narrators)
+  finished = reader_of(village, choices)
   var chapters = List<Account>(), told = List<Scene>()
-  for i, narrator in narrators {
-    account = narrate(village, narrator, i + 1)
+  for i, choice in choices {
+    account = printed(village, choice, i + 1)
     told.append(account.passages.map(passage => passage.scene))
-    verdict = marginalia.verdict(reader_of(village, narrators[..i + 1]))
-    printed = "{chapter_blocks(account, finished).join(" ")} {verdict}"
-    expect leaks(printed, told) == [] and spoilers(printed, account.chapter) == []
+    verdict = marginalia.verdict(reader_of(village, choices[..i + 1]))
+    text = "{chapter_blocks(account, finished).join(" ")} {verdict}"
+    expect leaks(text, told) == [] and spoilers(text, account.chapter) == []
     chapters.push(account)
   }
 

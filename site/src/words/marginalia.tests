@@ -1,4 +1,5 @@
-import ../rules/edition { reader_of }
+import ../rules/edition { reader_of, unmarked }
+import ../rules/pencil { Choice }
 import ../rules/story { Account, Kind, Passage, Scene, Source }
 import ../rules/village { Number, Village }
 
@@ -46,24 +47,24 @@ test "a witness settles what was only hearsay" {
 // The finished edition writes every margin from the reader who has read all six chapters.
 test "a remark in the finished book is the one that the reader made at the time" (
   number: Number,
-  narrators: [Person; 6],
+  choices: [Choice; 6],
   chapter: story.Chapter,
 ) {
   village = Village(number)
-  finished = reader_of(village, narrators)
-  at_the_time = reader_of(village, narrators[..chapter])
+  finished = reader_of(village, choices)
+  at_the_time = reader_of(village, choices[..chapter])
   for position, note in at_the_time.notes_on(chapter) {
     expect remark(finished, note, position) == remark(at_the_time, note, position)
   }
 }
 
 test "the reader doesn't say who did it before they've read that anything was done" {
-  reader = reader_of(Village(1), [:builder, :builder, :ferryman, :builder])
+  reader = reader_of(Village(1), unmarked([:builder, :builder, :ferryman, :builder]))
   expect verdict(reader).starts_with("Never mind Maren. It’s Jory who worries me.")
 }
 
 test "the note on Aldous's silver doesn't answer a night's errand that the reader never read of" {
-  reader = reader_of(Village(2), [:ferryman, :girl, :builder, :reeve])
+  reader = reader_of(Village(2), unmarked([:ferryman, :girl, :builder, :reeve]))
   expect not reader.knows(Scene { actor: :reeve, kind: :errand })
   note = reader.notes.first_where(it => it.passage.scene == Scene { actor: :reeve, kind: :alibi })
     else panic("he tells it in chapter 4")

@@ -8,7 +8,7 @@
 // - Does the note or the gist have a fact that one of the two tellings lacks?
 import ../art/staging
 import ../fingerprints { fingerprint }
-import ../rules/edition { reader_of }
+import ../rules/edition { reader_of, unmarked }
 import ../rules/story { Kind, Person, Scene }
 import ../rules/village { Village }
 import ./marginalia
@@ -64,9 +64,9 @@ test "the reader's phrases, as a thousand books use them, have been proofread si
   var said = List<Text>()
   for number in 1..=1000 {
     village = Village(number)
-    narrators = List.filled_by(6, i => Person.all[number * 31 / 5.pow(i) % 5])
+    edition = unmarked(List.filled_by(6, i => Person.all[number * 31 / 5.pow(i) % 5]))
     for chapter in 1..=6 {
-      reader = reader_of(village, narrators[..chapter])
+      reader = reader_of(village, edition[..chapter])
       for position, note in reader.notes_on(chapter) {
         said.push(marginalia.remark(reader, note, position))
       }
@@ -74,7 +74,7 @@ test "the reader's phrases, as a thousand books use them, have been proofread si
       said.push(marginalia.verdict(reader))
     }
 
-    written = review.by(reader_of(village, narrators))
+    written = review.by(reader_of(village, edition))
     said.push("{written.headline} {written.paragraphs.join(" ")}")
   }
 

@@ -1,12 +1,10 @@
-import ../rules/edition { reader_of }
+import ../rules/edition { reader_of, unmarked }
+import ../rules/pencil { Choice }
 import ../rules/story { Kind, Scene }
 import ../rules/village { Number, Village }
 
-test "a review cites only scenes that the reader has read" (
-  number: Number,
-  narrators: [Person; 6],
-) {
-  reader = reader_of(Village(number), narrators)
+test "a review cites only scenes that the reader has read" (number: Number, choices: [Choice; 6]) {
+  reader = reader_of(Village(number), choices)
   text = by(reader).paragraphs.join(" ")
   for actor in Person.all {
     for kind in Kind.all {
@@ -22,7 +20,8 @@ test "a review cites only scenes that the reader has read" (
 
 test "a review gives the verdict, the loyalty and the course of the guessing" {
   // The surprises are Bess's grief and Jory's stones, then her alibi, then two cover-ups.
-  reader = reader_of(Village(1), [:builder, :builder, :ferryman, :builder, :builder, :ferryman])
+  reader =
+    reader_of(Village(1), unmarked([:builder, :builder, :ferryman, :builder, :builder, :ferryman]))
   expect by(reader) == Review {
     stars: 4,
     headline: "Poor Bess. And oh, Jory, how could you?",
@@ -35,13 +34,16 @@ test "a review gives the verdict, the loyalty and the course of the guessing" {
 }
 
 test "a reader can forgive someone for what they never did" {
-  reader = reader_of(Village(1), [:builder, :builder, :ferryman, :reeve, :reeve, :builder])
+  reader =
+    reader_of(Village(1), unmarked([:builder, :builder, :ferryman, :reeve, :reeve, :builder]))
   expect by(reader).headline == "I blame Maren, and I forgive her"
   expect by(reader).paragraphs[0].contains("Nobody ever quite says what brought the bridge down")
 }
 
 test "six surprises earn a star, and a reader who never changes their guess withholds one" {
-  written = by(reader_of(Village(1), [:builder, :builder, :builder, :builder, :builder, :ferryman]))
+  written = by(
+    reader_of(Village(1), unmarked([:builder, :builder, :builder, :builder, :builder, :ferryman]))
+  )
   expect written.paragraphs[2].starts_with(
     "It surprised me 7 times. My suspicion only ever settled on Jory."
   )
@@ -50,20 +52,20 @@ test "six surprises earn a star, and a reader who never changes their guess with
 
 test "a rumor and its confirmation weigh as one scene, which was learned of with the rumor" {
   // Jory's errand adds 2 in chapter 3 and 2 more in chapter 4, and his cover-up adds 3.
-  reader = reader_of(Village(1), [:girl, :girl, :girl, :ferryman, :miller, :miller])
+  reader = reader_of(Village(1), unmarked([:girl, :girl, :girl, :ferryman, :miller, :miller]))
   expect by(reader).paragraphs[0]
     .contains("What weighed most was chapter 3, where we learn that Jory is under the arch")
 }
 
 test "a reader who took a side and gave it up doesn't say that they never loved anyone" {
-  reader = reader_of(Village(1), [:reeve, :ferryman, :girl, :miller, :builder, :builder])
+  reader = reader_of(Village(1), unmarked([:reeve, :ferryman, :girl, :miller, :builder, :builder]))
   expect reader.opinion_after(4).side() == :miller
   expect by(reader).paragraphs[1]
     == "I did start to care, but by the last page I had been talked out of it."
 }
 
 test "a reader who is torn between suspects doesn't say that they never had one" {
-  reader = reader_of(Village(1), [:ferryman, :ferryman, :miller, :miller, :reeve, :girl])
+  reader = reader_of(Village(1), unmarked([:ferryman, :ferryman, :miller, :miller, :reeve, :girl]))
   expect reader.opinion().suspected() == 4
   expect by(reader).paragraphs[2].contains("My suspicion never settled on anyone.")
 }
@@ -73,7 +75,7 @@ test "however a book ends, its review agrees with its margin" (number: Number, s
   village = Village(number)
   for code in 0..125 {
     ending = List.filled_by(3, i => Person.all[code / 5.pow(i) % 5])
-    reader = reader_of(village, start[..] + ending)
+    reader = reader_of(village, unmarked(start[..] + ending))
     [blame, loyalty, course] = by(reader).paragraphs else panic("a review has three paragraphs")
     expect_weightiest_cited(blame, reader, note => note.effect().suspicion)
     expect_weightiest_cited(loyalty, reader, note => note.effect().sympathy)
