@@ -20,6 +20,7 @@ live here = Place.parse(
   router.query("commission") else "",
   router.query("told") else "",
   router.query("page") else "",
+  marks: router.query("marks") else "",
 )
 
 // The village follows only its number, so no choice of narrator can reach what happened there.

@@ -34,3 +34,44 @@ test "a link leads back to the place that it was made from" (
     expect Place.parse(village, name, told, leaf) == place
   }
 }
+
+// The marks that are left of an address's, as the page would write them.
+fn marks_kept(told: Str, marks: Str, village: Str = "1") -> Text {
+  write_marks(Place.parse(village, "mercy", told, "", marks: marks).edition)
+}
+
+test "an address's marks give the chapter, the passage and whom a question is about" {
+  expect Place.parse("1", "mercy", "bbbb", "", marks: "33.41r").edition.map(choice => choice.mark)
+    == [none, none, Mark { position: 2 }, Mark { position: 0, about: :reeve }]
+  expect marks_kept("bbbb", "41r.33") == "33.41r"
+}
+
+test "marks are read from the left, and one that breaks a rule is skipped" {
+  expect marks_kept("bbbbr", "13.61.x.21r.22.33.43.51") == "21.33.43"
+  expect marks_kept("bbbbr", "51.43.33.21") == "33.43.51"
+  expect marks_kept("r", "11.11b", village: "3") == ""
+}
+
+test "a malformed mark is skipped, and takes up neither its chapter nor one of the three" {
+  entry =
+    each("", "4", "40", "44", "03", "73", "41x", "41R", "41rr", "411", " 41", "+41", "4é", "r41")
+  expect marks_kept("bbbbrb", "{entry}.21.33.42") == "21.33.42"
+}
+
+test "a link leads back to the marks that it was made from" (
+  number: Number,
+  narrators: Narrators,
+  marks: List<(Chapter, Mark)>,
+) {
+  var book = unmarked(narrators)
+  for (chapter, mark) in marks {
+    book = edition.with_mark(book, Village(number), chapter, mark)
+  }
+
+  place = Place { number, commission: :mercy, edition: book }
+  link = "{place.href()}"
+  query = Map.of(link.split('&').list(), part => ("{part.cut('=').0}", "{part.cut('=').1 else ""}"))
+  expect query.has("marks") == (edition.mark_count(book) > 0)
+  expect Place.parse("{number}", "mercy", query["told"], "1", marks: query.get("marks") else "")
+    == place
+}

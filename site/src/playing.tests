@@ -2,8 +2,9 @@
 import test_tabs { BrowserTab, open_tab }
 import ./rules/story { Person }
 
-pub fn open_book(told: Str, page: Int, commission: Str = "mercy", village: Int = 1) -> BrowserTab {
-  open_tab("/?village={village}&commission={commission}&told={told}&page={page}")
+pub fn open_book(told: Str, page: Int, commission: Str = "mercy", village: Int = 1, marks: Str = "") -> BrowserTab {
+  marked = if marks.is_empty() { "" } else { "&marks={marks}" }
+  open_tab("/?village={village}&commission={commission}&told={told}{marked}&page={page}")
 }
 
 pub fn pick(tab: BrowserTab, narrator: Person) {

@@ -1,7 +1,7 @@
 // An edition is a choice of narrator for each chapter so far, with the editor's marks. Everything
 // else is worked out from that, so a change leaves no trace of the version that it replaces.
-import ./narration
-import ./pencil { Choice, printed }
+import ./narration { answer, narrate }
+import ./pencil { Choice, Mark, printed }
 import ./reader { Reader }
 import ./story { Chapter, Person, Scene }
 import ./village { Village }
@@ -17,6 +17,8 @@ pub fn unmarked(narrators: [Person]) -> Edition { narrators.map(narrator => Choi
 
 pub fn mark_count(choices: [Choice]) -> Int { choices.count(choice => choice.mark is not none) }
 
+pub fn marks_left(edition: Edition) -> Int { marks_allowed - mark_count(edition) }
+
 // Gives a chapter to a narrator, provided that all the chapters before it have one.
 pub fn cast(take edition: Edition, chapter: Chapter, narrator: Person) -> Edition {
   // Recasting a chapter rubs out its mark alone.
@@ -25,6 +27,32 @@ pub fn cast(take edition: Edition, chapter: Chapter, narrator: Person) -> Editio
 
   if chapter <= edition.size { edition[chapter - 1] = Choice { narrator } }
   if chapter == edition.size + 1 { edition.push(Choice { narrator }) }
+  edition
+}
+
+// Makes the mark, unless it's against the rules. A question that has no answer becomes a cut.
+pub fn with_mark(take edition: Edition, village: Village, chapter: Chapter, mark: Mark) -> Edition {
+  claim every i in 0..6 { i == chapter - 1 or result.get(i) == edition.get(i) }
+  claim result.size == edition.size
+  claim if edition.get(chapter - 1) is some(choice) {
+    passages = narrate(village, choice.narrator, chapter).passages.size
+    if choice.mark is none and mark_count(edition) < 3 and passages > max(1, mark.position) {
+      has_answer =
+        mark.about is some(about) and answer(village, choice.narrator, chapter, about) is not none
+      result[chapter - 1] == Choice {
+        narrator: choice.narrator,
+        mark: Mark { position: mark.position, about: if has_answer { mark.about } else { none } },
+      }
+    } else {
+      result[chapter - 1] == choice
+    }
+  }
+
+  Choice { narrator, mark: none } = edition.get(chapter - 1) else return edition
+  if marks_left(edition) == 0 { return edition }
+  if not pencil.can_strike(narrate(village, narrator, chapter), mark.position) { return edition }
+  is_answered = mark.about is some(about) and answer(village, narrator, chapter, about) is not none
+  edition[chapter - 1].mark = if is_answered { mark } else { Mark { position: mark.position } }
   edition
 }
 
