@@ -2,7 +2,13 @@
 import test_tabs { BrowserTab, open_tab }
 import ./rules/story { Person }
 
-pub fn open_book(told: Str, page: Int, commission: Str = "mercy", village: Int = 1, marks: Str = "") -> BrowserTab {
+pub fn open_book(
+  told: Str,
+  page: Int,
+  commission: Str = "mercy",
+  village: Int = 1,
+  marks: Str = "",
+) -> BrowserTab {
   marked = if marks.is_empty() { "" } else { "&marks={marks}" }
   open_tab("/?village={village}&commission={commission}&told={told}{marked}&page={page}")
 }

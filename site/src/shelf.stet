@@ -1,9 +1,10 @@
 // What this browser remembers of each commission: whether it was earned, the last book left half
-// told, the last one finished, and the last one that earned it.
+// told, the last one finished, and the last one that earned it with the fewest marks.
 import json { Json }
 import storage
+import ./place { parse_marks, write_marks }
 import ./rules/commission { Commission }
-import ./rules/edition { Edition, Narrators }
+import ./rules/edition { Edition, Narrators, mark_count }
 import ./rules/story
 import ./rules/village { Number, Village }
 
@@ -14,9 +15,15 @@ pub data Progress {
   winner: Edition = [],
 }
 
+// Whether the book wins, and the one that it would replace isn't a winner with fewer marks.
+fn displaces(book: Edition, held: Edition, village: Village, commission: Commission) -> Bool {
+  commission.is_earned_by(village, book)
+    and (mark_count(book) <= mark_count(held) or not commission.is_earned_by(village, held))
+}
+
 // A save from an earlier release has no winner, but its finished book may be one.
-fn Progress.last_winner(self, village: Village, commission: Commission) -> Edition {
-  if commission.is_earned_by(village, @finished) { @finished } else { @winner }
+fn Progress.best_winner(self, village: Village, commission: Commission) -> Edition {
+  if displaces(@finished, @winner, village, commission) { @finished } else { @winner }
 }
 
 // The books that the title page links to: the winner, and the last one finished if that's another.
@@ -25,17 +32,17 @@ fn Progress.editions(self, village: Village, commission: Commission) -> List<Edi
   claim @finished.is_empty() or result.has(@finished)
 
   var books = List<Edition>()
-  winner = @last_winner(village, commission)
+  winner = @best_winner(village, commission)
   if not winner.is_empty() { books.push(winner) }
   if not @finished.is_empty() and @finished != winner { books.push(@finished) }
   books
 }
 
-spec fn Progress.winning_editions(self, village: Village, commission: Commission) -> [Edition] {
-  @editions(village, commission).filter(book => commission.is_earned_by(village, book))
+spec fn Progress.first_winner(self, village: Village, commission: Commission) -> Edition? {
+  @editions(village, commission).first_where(book => commission.is_earned_by(village, book))
 }
 
-// Records that casting a chapter turned one edition into another.
+// Records that a cast or a mark turned one edition into another.
 fn Progress.record(
   edit self,
   village: Village,
@@ -47,10 +54,24 @@ fn Progress.record(
   claim if after.size < story.chapter_count { @unfinished == after } else { @finished == after }
   claim @is_earned == (old @is_earned or wins)
 
-  // A winning book goes on the title page, and nothing but another takes it off.
-  claim if wins { @editions(village, commission) == [after] }
-  claim if not wins {
-    @winning_editions(village, commission) == (old self).winning_editions(village, commission)
+  // A winning book goes on the title page, by itself unless a winner with fewer marks is there.
+  spec held = (old self).first_winner(village, commission)
+  claim if wins {
+    if held is some(book) and mark_count(book) < mark_count(after) {
+      @editions(village, commission) == [book, after]
+    } else {
+      @editions(village, commission) == [after]
+    }
+  }
+
+  // Nothing but another winner takes that first winner off, or puts one there.
+  claim if not wins { @first_winner(village, commission) == held }
+
+  // Nobody loses their cleanest win by trying out the pencil.
+  claim every book in (old self).editions(village, commission) {
+    if commission.is_earned_by(village, book) {
+      @first_winner(village, commission) is some(kept) and mark_count(kept) <= mark_count(book)
+    }
   }
 
   // A half-told book never displaces a finished one, nor a finished book some other half-told one.
@@ -59,9 +80,9 @@ fn Progress.record(
     @unfinished == old @unfinished
   }
 
-  is_earned = commission.is_earned_by(village, after)
-  @is_earned = @is_earned or is_earned
-  @winner = if is_earned { after } else { @last_winner(village, commission) }
+  @is_earned = @is_earned or commission.is_earned_by(village, after)
+  best = @best_winner(village, commission)
+  @winner = if displaces(after, best, village, commission) { after } else { best }
   if after.size < story.chapter_count {
     @unfinished = after
   } else {
@@ -70,12 +91,16 @@ fn Progress.record(
   }
 }
 
-// Progress as it's stored.
+// Progress as it's stored. The marks are written as in an address, and have fields of their own so
+// that a tab with an earlier release can still read the rest.
 data Saved {
   is_earned: Bool = false,
   unfinished: Narrators = [],
   finished: Narrators = [],
   winner: Narrators = [],
+  unfinished_marks: Text = "",
+  finished_marks: Text = "",
+  winner_marks: Text = "",
 }
 
 fn Saved.of(progress: Progress) -> Saved {
@@ -84,15 +109,18 @@ fn Saved.of(progress: Progress) -> Saved {
     unfinished: progress.unfinished.map(choice => choice.narrator),
     finished: progress.finished.map(choice => choice.narrator),
     winner: progress.winner.map(choice => choice.narrator),
+    unfinished_marks: write_marks(progress.unfinished),
+    finished_marks: write_marks(progress.finished),
+    winner_marks: write_marks(progress.winner),
   }
 }
 
-fn Saved.progress(self) -> Progress {
+fn Saved.progress(self, village: Village) -> Progress {
   Progress {
     is_earned: @is_earned,
-    unfinished: edition.unmarked(@unfinished),
-    finished: edition.unmarked(@finished),
-    winner: edition.unmarked(@winner),
+    unfinished: parse_marks(@unfinished_marks, village, @unfinished),
+    finished: parse_marks(@finished_marks, village, @finished),
+    winner: parse_marks(@winner_marks, village, @winner),
   }
 }
 
@@ -103,19 +131,19 @@ live saved = storage.slot("shelf", Shelf {})
 
 fn label(number: Number, commission: Commission) -> Text { "{number}/{commission.name}" }
 
-pub fn progress(number: Number, commission: Commission) -> Progress {
-  (@saved.value.books.get(label(number, commission)) else Saved {}).progress()
+pub fn progress(village: Village, commission: Commission) -> Progress {
+  (@saved.value.books.get(label(village.number, commission)) else Saved {}).progress(village)
 }
 
 pub fn editions(village: Village, commission: Commission) -> List<Edition> {
-  progress(village.number, commission).editions(village, commission)
+  progress(village, commission).editions(village, commission)
 }
 
-// This is called only when the player casts a chapter, so opening a friend's link earns nothing.
+// This is called only when the player changes a book, so opening a friend's link earns nothing.
 pub fn keep(village: Village, commission: Commission, before: Edition, after: Edition) {
   book = label(village.number, commission)
   @saved.change(shelf => {
-    var latest = (shelf.books.get(book) else Saved {}).progress()
+    var latest = (shelf.books.get(book) else Saved {}).progress(village)
     latest.record(village, commission, before, after)
     shelf.books[book] = Saved.of(latest)
   })

@@ -42,7 +42,11 @@ pub view TitlePage(village: Village, survey: Survey) {
       <ul class="commissions">
         for commission in Commission.all {
           <li>
-            <Offer number={number} commission={commission} ways={survey.ways_to_earn(commission)}/>
+            <Offer
+              village={village}
+              commission={commission}
+              ways={survey.ways_to_earn(commission)}
+            />
           </li>
         }
       </ul>
@@ -52,10 +56,10 @@ pub view TitlePage(village: Village, survey: Survey) {
   </div>
 }
 
-view Offer(number: Number, commission: Commission, ways: Int) {
-  live progress = shelf.progress(number, commission)
+view Offer(village: Village, commission: Commission, ways: Int) {
+  live progress = shelf.progress(village, commission)
   live start = Place {
-    number,
+    number: village.number,
     commission,
     edition: @progress.unfinished,
     page: @progress.unfinished.size + 1,
