@@ -84,7 +84,3 @@ pub fn Place.href(self) -> Href {
 }
 
 pub fn Place.at_page(self, page: Int) -> Place { Place { ..self, page } }
-
-pub fn Place.with_narrator(self, chapter: Chapter, narrator: Person) -> Place {
-  Place { ..self, edition: edition.cast(@edition, chapter, narrator) }
-}

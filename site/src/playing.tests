@@ -1,5 +1,5 @@
 // Steps that the page tests share. By default they play village 1, where Jory is the culprit.
-import test_tabs { BrowserTab, open_tab }
+import test_tabs { BrowserTab, css, open_tab }
 import ./rules/story { Person }
 
 pub fn open_book(
@@ -20,4 +20,14 @@ pub fn pick(tab: BrowserTab, narrator: Person) {
 pub fn tell(tab: BrowserTab, narrator: Person) {
   pick(tab, narrator)
   tab.click("Let {narrator.first_name} tell it")
+}
+
+pub fn strike(tab: BrowserTab, passage: Int) {
+  tab.click("Use the blue pencil")
+  tab.click(css(".marking label:nth-of-type({passage}) input"))
+}
+
+pub fn cut(tab: BrowserTab, passage: Int) {
+  strike(tab, passage)
+  tab.click("Cut passage {passage}")
 }

@@ -56,6 +56,11 @@ pub fn with_mark(take edition: Edition, village: Village, chapter: Chapter, mark
   edition
 }
 
+pub fn rub_out(take edition: Edition, chapter: Chapter) -> Edition {
+  choice = edition.get(chapter - 1) else return edition
+  cast(edition, chapter, choice.narrator)
+}
+
 // Whether the scene is in any of these chapters.
 spec fn is_printed(scene: Scene, village: Village, choices: [Choice]) -> Bool {
   require choices.size <= story.chapter_count

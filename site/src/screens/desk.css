@@ -3,6 +3,7 @@
 .right-page { display: flex; flex-direction: column; grid-area: 1 / 2 / 3 }
 
 .draft {
+  position: relative;
   flex: 1;
   margin: 0;
   padding: 1.5rem 0 0;

@@ -4,11 +4,12 @@ import widgets/tabs
 import ../art/banks { Banks }
 import ../art/plate { Plate }
 import ../place { Place }
-import ../rules/edition
+import ../rules/edition { Edition }
 import ../rules/pencil { Choice, printed }
 import ../rules/story { Chapter, Person }
 import ../rules/village { Village }
 import ../shelf
+import ./blue_pencil { BluePencil }
 import ./chapter { ChapterText }
 import ./foot { Foot }
 import ./witnesses { Witnesses }
@@ -21,22 +22,20 @@ pub view Desk(village: Village, here: Place, chapter: Chapter) {
   live is_read = @chosen?.narrator == @narrator
 
   // A mark belongs to the draft that it was made on.
-  live mark = if @is_read { @chosen?.mark } else { none }
-  live account = printed(village, Choice { narrator: @narrator, mark: @mark }, chapter)
+  live choice = Choice { narrator: @narrator, mark: if @is_read { @chosen?.mark } else { none } }
+  live account = printed(village, @choice, chapter)
 
   // On turning back, the reader is shown as they were then, with no word of the later chapters.
   live reader =
     edition.reader_of(village, here.edition[..if @is_read { chapter } else { chapter - 1 }])
 
-  fn give() {
-    next = here.with_narrator(chapter, @narrator)
-    if next.commission is some(commission) {
-      shelf.keep(village, commission, here.edition, next.edition)
-    }
-
-    router.step(next.href())
+  fn revise(book: Edition) {
+    if here.commission is some(commission) { shelf.keep(village, commission, here.edition, book) }
+    router.step(Place { ..here, edition: book }.href())
     @picked = none
   }
+
+  fn give() { revise(edition.cast(here.edition, chapter, @narrator)) }
 
   <div class="spread">
     <div class="left-page">
@@ -45,6 +44,7 @@ pub view Desk(village: Village, here: Place, chapter: Chapter) {
     </div>
     <div class="right-page">
       <tabs.Panel id="narrators" class="draft">
+        <BluePencil village={village} book={here.edition} chapter={chapter} choice={@choice} on.revise={revise(value)}/>
         <ChapterText account={@account} reader={@reader}/>
       </tabs.Panel>
       <Foot reader={@reader} here={here} chapter={chapter} narrator={@narrator} on.give={give()}/>

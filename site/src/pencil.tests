@@ -1,0 +1,89 @@
+import test_tabs { BrowserTab, css }
+import ./playing { cut, open_book, pick, tell }
+
+with test_tabs
+
+fn marks_left(tab: BrowserTab) -> Text { tab.texts(css(".marks-left")).join("") }
+
+test "a cut closes up the chapter and leaves its gist ruled through, until Back undoes it" {
+  tab = open_book("bbbbrb", 4)
+  unmarked = tab.texts(css(".spread, .brief"))
+  expect marks_left(tab) == "3 marks left"
+  cut(tab, 3)
+  expect tab.address().ends_with("told=bbbbrb&marks=43&page=4")
+    and marks_left(tab) == "2 marks left"
+  expect tab.count(css(".passage")) == 2 and tab.count(css(".vignette")) == 2
+  expect tab.texts(css("del")) == ["Jory prised stones out of the pier"]
+  expect tab.texts(css(".suspicion"))[3] == "2" and tab.count(css(".met")) == 2
+
+  tab.reload()
+  expect tab.texts(css("del")) == ["Jory prised stones out of the pier"]
+  tab.back()
+  expect tab.texts(css(".spread, .brief")) == unmarked and not tab.address().contains("marks")
+}
+
+test "with no marks left, a chapter can't be marked until one is rubbed out" {
+  tab = open_book("bbbbr", 5, marks: "13.61.x.21r.22.33.43.51")
+  expect marks_left(tab) == "0 marks left" and tab.is_disabled("Use the blue pencil")
+  expect tab.is_visible("Chapters 2, 3 and 4 have them. Rub one out to use it here.")
+  tab.click("The Piers")
+  expect tab.has_text(css("#pencil-note"), "Cut (was passage 1)")
+  tab.click("Rub out the mark")
+  expect marks_left(tab) == "1 mark left" and tab.count(css("del")) == 0
+  tab.click("The Fall")
+  cut(tab, 1)
+  expect tab.address().ends_with("told=bbbbr&marks=33.43.51&page=5")
+}
+
+test "a chapter can't be marked before it's told, or if it has only one passage" {
+  tab = open_book("", 1, village: 3)
+  expect marks_left(tab) == "3 marks left" and not tab.is_visible("Use the blue pencil")
+  tell(tab, :reeve)
+  expect tab.count(css(".passage")) == 1 and tab.is_disabled("Use the blue pencil")
+  expect tab.is_visible("A chapter’s only passage can’t be struck.")
+}
+
+test "another draft is unmarked, and only giving it the chapter rubs that one mark out" {
+  tab = open_book("bbbbrb", 4, marks: "33.43")
+  marked = tab.texts(css(".spread"))
+  pick(tab, :reeve)
+  expect tab.count(css(".slip")) == 3 and tab.count(css("del")) == 0
+  expect tab.address().contains("marks=33.43") and marks_left(tab) == "1 mark left"
+  expect tab.is_visible("Recasting this chapter rubs out its mark.")
+  pick(tab, :builder)
+  expect tab.texts(css(".spread")) == marked
+
+  pick(tab, :reeve)
+  tab.click("Let Aldous tell it instead")
+  expect tab.address().ends_with("told=bbbrrb&marks=33&page=4") and tab.count(css(".passage")) == 3
+}
+
+test "a draft's slips follow the marks in the chapters before it" {
+  tab = open_book("bbb", 4, marks: "33")
+  expect tab.texts(css(".standing"))[0] == "Eyewitness · a revelation that wins sympathy"
+  tell(tab, :builder)
+  expect tab.address().ends_with("told=bbbb&marks=33&page=4")
+}
+
+test "the pencil works by keyboard alone, and keeps the focus" {
+  set_time_limit(120s)
+  tab = open_book("bbbbrb", 4)
+  tab.press_in("Use the blue pencil", "enter")
+  tab.press("escape")
+  expect tab.is_focused("Use the blue pencil") and not tab.address().contains("marks")
+  for key in ["enter", "down", "tab", "enter"] { tab.press(key) }
+  expect tab.address().contains("marks=42") and tab.is_focused("Rub out the mark")
+  expect tab.texts(css(".blue-pencil [role=status]"))
+    == ["2 marks left Cut (was passage 2): Bess feeds the masons"]
+  tab.press("enter")
+  expect tab.is_focused("Use the blue pencil") and not tab.address().contains("marks")
+}
+
+test "Back closes the pencil's dialog if it takes the chapter away" {
+  tab = open_book("bbb", 4)
+  tell(tab, :builder)
+  tab.click("Use the blue pencil")
+  expect tab.is_visible("Cut passage 1")
+  tab.back()
+  expect not tab.is_visible("Cut passage 1")
+}

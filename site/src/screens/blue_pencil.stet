@@ -1,0 +1,88 @@
+// The editor's corner of the margin, with this chapter's mark and how many are left. It's no part
+// of the chapter's text, so the finished edition can't show what was struck.
+import icons { Icon }
+import ../rules/edition { Edition }
+import ../rules/narration { narrate }
+import ../rules/pencil { Choice }
+import ../rules/story { Account, Chapter }
+import ../rules/village { Village }
+import ../words/names
+import ../words/script
+import ./marking { Marking }
+
+// The choice is the draft that's being looked at, which may not be the one in the book.
+pub view BluePencil(
+  village: Village,
+  book: Edition,
+  chapter: Chapter,
+  choice: Choice,
+  on.revise: Edition,
+) {
+  // Back can change the book under the dialog, which then goes.
+  var opened_on: Edition? = none
+  live draft = narrate(village, choice.narrator, chapter)
+  live is_told = book.get(chapter - 1) == choice
+  live refusal = reason_not_to_mark(book, @draft)
+
+  fn press() {
+    if choice.mark is none {
+      @opened_on = book
+    } else {
+      on.revise(edition.rub_out(book, chapter))
+    }
+  }
+
+  <section class="blue-pencil" class.on-draft={not @is_told} aria-label="Blue pencil">
+    <div role="status">
+      <p class="marks-left">
+        <Icon name={icons.pencil}/>
+        <b>"{edition.marks_left(book).with_noun("mark", "marks")} left"</b>
+      </p>
+      <p id="pencil-note">
+        if choice.mark is some(mark) {
+          "Cut (was passage {mark.position + 1}): "
+          <del>{script.of(@draft.passages[mark.position].scene).gist}</del>
+        } else if @is_told {
+          {@refusal else "Cut a passage."}
+        } else if book.get(chapter - 1)?.mark is not none {
+          "Recasting this chapter rubs out its mark."
+        } else {
+          "Once it’s told, you can use the blue pencil."
+        }
+      </p>
+    </div>
+    // One button does both jobs, so that it keeps the focus.
+    if @is_told {
+      <button
+        aria-describedby="pencil-note"
+        class.rubs-out={choice.mark is not none}
+        disabled={choice.mark is none and @refusal is not none}
+        on.click={press()}
+      >
+        if choice.mark is none { "Use the blue pencil" } else { "Rub out the mark" }
+      </button>
+    }
+  </section>
+  if @opened_on == book {
+    <Marking
+      draft={@draft}
+      on.mark={
+        @opened_on = none
+        on.revise(edition.with_mark(book, village, chapter, value))
+      }
+      on.close={@opened_on = none}
+    />
+  }
+}
+
+fn reason_not_to_mark(book: Edition, draft: Account) -> Text? {
+  if not pencil.can_strike(draft, 0) { return "A chapter’s only passage can’t be struck." }
+  if edition.marks_left(book) > 0 { return none }
+
+  var marked = List<Text>()
+  for i, choice in book {
+    if choice.mark is not none { marked.push("{i + 1}") }
+  }
+
+  "Chapters {names.in_a_list(marked)} have them. Rub one out to use it here."
+}
