@@ -1,5 +1,6 @@
 import test_tabs { BrowserTab, css }
-import ./playing { cut, open_book, pick, tell }
+import ./playing { cut, open_book, pick, strike, tell }
+import ./rules/story { Person }
 
 with test_tabs
 
@@ -86,4 +87,47 @@ test "Back closes the pencil's dialog if it takes the chapter away" {
   expect tab.is_visible("Cut passage 1")
   tab.back()
   expect not tab.is_visible("Cut passage 1")
+}
+
+fn slip_on(tab: BrowserTab, about: Person) -> Text {
+  tab.texts(css("#answer-{about.name}")).join("")
+}
+
+test "each name shows its answer's slip, and the answer takes the struck passage's place" {
+  tab = open_book("bbbbrb", 4)
+  unmarked = tab.texts(css(".passage"))
+  strike(tab, 1)
+  expect slip_on(tab, :reeve) == "Aldous carries off the bridge chest Eyewitness · stirs suspicion"
+  expect slip_on(tab, :builder) == "Maren burns her own drawings Own word · stirs suspicion"
+  expect tab.attribute("Ask about Aldous", "aria-describedby") == "answer-reeve"
+  expect tab.texts(css(".passage")) == unmarked and not tab.address().contains("marks")
+
+  tab.click("Ask about Aldous")
+  expect tab.address().ends_with("told=bbbbrb&marks=41r&page=4")
+    and marks_left(tab) == "2 marks left"
+  expect tab.texts(css(".passage"))[0].contains("wheeled the bridge fund’s chest")
+  expect tab.texts(css(".passage"))[1..] == unmarked[1..]
+  expect tab.texts(css("#pencil-note"))
+    == ["Asked about Aldous, in place of passage 1: Bess keeps the wheel turning for a dead man"]
+
+  tab.click("Rub out the mark")
+  strike(tab, 3)
+  tab.click("Ask about Maren")
+  expect tab.address().contains("marks=43b")
+  expect tab.texts(css(".passage"))[2].contains("I burned a roll of my drawings")
+}
+
+test "a narrator who is hiding something looks just like one who knows no more" {
+  tab = open_book("mmmm", 4, commission: "twist", village: 6)
+  strike(tab, 1)
+  for about in [Person.reeve, :girl] {
+    expect slip_on(tab, about) == "nothing more to tell"
+    expect tab.is_disabled("Ask about {about.first_name}")
+    expect tab.count(css("#answer-{about.name} *")) == 1
+  }
+
+  expect slip_on(tab, :ferryman).starts_with("Jory spits on the first stone")
+  expect slip_on(tab, :ferryman).ends_with("chapter 2")
+  tab.click("Ask about Jory")
+  expect tab.texts(css(".remark"))[0] == "Yes, I read that in chapter 2."
 }

@@ -1,8 +1,8 @@
 // The proofs end at an account and a reader. These tests read back what the page makes of them.
 import test_tabs { BrowserTab, css }
 import ./art/staging
-import ./playing { open_book, pick, tell }
-import ./rules/narration { narrate }
+import ./playing { open_book, pick, strike, tell }
+import ./rules/narration { answer, narrate }
 import ./rules/story { Account, Person, Scene }
 import ./rules/village { Village }
 import ./words/prose
@@ -87,6 +87,16 @@ const promises = [
   ("wins sympathy", "sympathy +"), ("loses sympathy", "sympathy −"),
 ]
 
+fn expect_promise_kept(tab: BrowserTab, slip: Str, position: Int) {
+  tally = tab.texts(css("{line_of(position)} .tally")).join("")
+  for (promise, change) in promises {
+    if slip.ends_with(promise) { expect tally.contains(change) }
+  }
+
+  if slip.contains("already read") or slip.ends_with("changes nothing") { expect tally == "" }
+  expect slip.contains("a revelation") == (tab.count(css("{line_of(position)} .surprise")) == 1)
+}
+
 test "whatever a slip promises is what happens when the reader gets the draft" {
   set_time_limit(120s)
   (number, chapter) = (each(2, 3, 49), each(1..=6))
@@ -95,16 +105,26 @@ test "whatever a slip promises is what happens when the reader gets the draft" {
     pick(tab, narrator)
     slips = tab.texts(css(".standing"))
     tell(tab, narrator)
-    for position, slip in slips {
-      tally = tab.texts(css("{line_of(position)} .tally")).join("")
-      for (promise, change) in promises {
-        if slip.ends_with(promise) { expect tally.contains(change) }
-      }
+    for position, slip in slips { expect_promise_kept(tab, slip, position) }
+    tab.back()
+  }
+}
 
-      if slip.contains("already read") or slip.ends_with("changes nothing") { expect tally == "" }
-      expect slip.contains("a revelation") == (tab.count(css("{line_of(position)} .surprise")) == 1)
-    }
-
+test "every answer in a chapter is printed and drawn in its place, and does what its slip said" {
+  set_time_limit(120s)
+  (narrator, chapter, position) =
+    each((Person.miller, 3, 0), (Person.builder, 5, 2), (Person.girl, 6, 1))
+  tab = open_book("bfmmbg", chapter, village: 49, marks: "21")
+  for about in Person.all {
+    var account = narrate(Village(49), narrator, chapter)
+    account.passages[position] = answer(Village(49), narrator, chapter, about) else continue
+    strike(tab, position + 1)
+    slip = tab.texts(css("#answer-{about.name} .standing")).join("")
+    tab.click("Ask about {about.first_name}")
+    expect_prose(tab, account)
+    expect_drawing(tab, account)
+    expect_description(tab, account)
+    expect_promise_kept(tab, slip, position)
     tab.back()
   }
 }

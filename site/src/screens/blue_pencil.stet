@@ -40,10 +40,14 @@ pub view BluePencil(
       </p>
       <p id="pencil-note">
         if choice.mark is some(mark) {
-          "Cut (was passage {mark.position + 1}): "
+          if mark.about is some(about) {
+            "Asked about {about.first_name}, in place of passage {mark.position + 1}: "
+          } else {
+            "Cut (was passage {mark.position + 1}): "
+          }
           <del>{script.of(@draft.passages[mark.position].scene).gist}</del>
         } else if @is_told {
-          {@refusal else "Cut a passage."}
+          {@refusal else "Cut a passage, or question {choice.narrator.first_name} for another."}
         } else if book.get(chapter - 1)?.mark is not none {
           "Recasting this chapter rubs out its mark."
         } else {
@@ -65,6 +69,8 @@ pub view BluePencil(
   </section>
   if @opened_on == book {
     <Marking
+      village={village}
+      reader={edition.reader_of(village, book[..chapter - 1])}
       draft={@draft}
       on.mark={
         @opened_on = none
