@@ -2,6 +2,7 @@ import router
 import site
 import widgets/toasts
 import ./place { Place }
+import ./rules/commission { Commission }
 import ./rules/edition
 import ./rules/story { Chapter }
 import ./rules/survey { Survey }
@@ -31,6 +32,12 @@ live reader = edition.reader_of(@history, @here.edition)
 // This takes about a third of a second, so only the title page and a hint ask for it.
 live editions = Survey(@history)
 
+fn show_hint(commission: Commission) {
+  book = @here.edition
+  survey = if edition.mark_count(book) == 0 { @editions } else { Survey(@history, marked_as: book) }
+  toasts.show(briefs.hint(commission, book, survey), duration: 8s)
+}
+
 view Page() {
   <main class="light">
     if @here.commission is some(commission) {
@@ -39,7 +46,7 @@ view Page() {
         commission={commission}
         village={@history}
         reader={@reader}
-        on.hint={toasts.show(briefs.hint(commission, @here.edition, @editions), duration: 8s)}
+        on.hint={show_hint(commission)}
       />
       if Chapter.of(@here.page) is some(chapter) {
         <Desk key={chapter} village={@history} here={@here} chapter={chapter}/>

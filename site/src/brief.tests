@@ -95,7 +95,24 @@ test "a hint says whether the book can still earn its commission" {
 
   hopeless = open_tab("/?village=6&commission=mercy")
   hopeless.click("Ask for a hint")
-  expect hopeless.has_text(css(".toast"), "No edition of this village earns this commission.")
+  expect hopeless.has_text(
+    css(".toast"),
+    "No unmarked edition of this village earns this commission.",
+  )
+}
+
+test "a hint keeps the marks if any edition with them wins, and otherwise gives up the latest" {
+  go_back = "It can’t be done as it stands. Go back and"
+  (commission, marks, hint) = each(
+    ("whitewash", "43", "{go_back} give chapter 2 to Aldous."),
+    ("truth", "33", "{go_back} give chapter 6 to Nell."),
+    ("truth", "33.43", "{go_back} rub out the mark in chapter 4."),
+    ("truth", "43.33", "{go_back} rub out the mark in chapter 4."),
+    ("mercy", "43", "You’ve earned it. Don’t change a word."),
+  )
+  tab = open_book("bbbbrb", 4, commission: commission, marks: marks)
+  tab.click("Ask for a hint")
+  expect tab.has_text(css(".toast"), hint)
 }
 
 test "the help opens and closes" {

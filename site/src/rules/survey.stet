@@ -1,9 +1,8 @@
-// Reads every edition of a village, so that the page never offers a commission that can't be
-// earned, and can give advice on one that can.
+// Reads every unmarked edition of a village, so that the page never offers a commission that can't
+// be earned, and can give advice on one that can.
 import ./commission { Commission }
 import ./edition { Narrators }
-import ./narration { narrate }
-import ./pencil { Choice }
+import ./pencil { Choice, printed }
 import ./reader { Reader }
 import ./story { Account, Chapter, Person }
 import ./village { Village }
@@ -14,11 +13,16 @@ pub data Advice { chapter: Chapter, narrator: Person }
 
 pub type Survey { winners: Map<Commission, List<Narrators>> }
 
-pub fn Survey.new(village: Village) -> Survey {
-  drafts = List.filled_by(
-    story.chapter_count,
-    i => Person.all.map(narrator => narrate(village, narrator, i + 1)),
-  )
+// It reads the editions that have this book's marks, under the same narrators, and no other marks.
+pub fn Survey.new(village: Village, marked_as: [Choice] = []) -> Survey {
+  drafts = List.filled_by(story.chapter_count, i => {
+    if marked_as.get(i) is some(choice) and choice.mark is not none {
+      [printed(village, choice, i + 1)]
+    } else {
+      Person.all.map(narrator => printed(village, Choice { narrator }, i + 1))
+    }
+  })
+
   var survey = Survey { winners: Map() }
   survey.explore(village, Reader(), drafts)
   survey

@@ -35,3 +35,32 @@ test "there's no advice on a commission that can't be earned" {
   survey = Survey(Village(6))
   expect survey.ways_to_earn(:mercy) == 0 and survey.advice(:mercy, []) is none
 }
+
+test "with marks, the count and the advice are of the editions that keep them" {
+  village = Village(1)
+  var book = edition.unmarked([:builder, :builder, :builder, :builder])
+  book[2].mark = pencil.Mark { position: 2 }
+  book[3].mark = pencil.Mark { position: 0, about: :reeve }
+  survey = Survey(village, marked_as: book)
+  readers = List.filled_by(625, code => {
+    var other = copy book
+    for i, chapter in [1, 2, 5, 6] {
+      other = edition.cast(other, chapter, Person.all[code / 5.pow(i) % 5])
+    }
+
+    edition.reader_of(village, other)
+  })
+
+  for commission in Commission.all {
+    ways = readers.count(reader => commission.is_earned(village, reader))
+    expect survey.ways_to_earn(commission) == ways
+
+    var chosen = copy book
+    for _ in 0..4 {
+      advice = survey.advice(commission, chosen) else break
+      chosen = edition.cast(chosen, advice.chapter, advice.narrator)
+    }
+
+    expect chosen[2..4] == book[2..] and commission.is_earned_by(village, chosen) == (ways > 0)
+  }
+}

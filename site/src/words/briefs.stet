@@ -42,9 +42,12 @@ pub table difficulty(ways: Int) -> Str {
   else      => "Gentle"
 }
 
+// The survey is of the editions that keep the chosen marks.
 pub fn hint(commission: Commission, chosen: [Choice], survey: Survey) -> Text {
   if survey.ways_to_earn(commission) == 0 {
-    return "No edition of this village earns this commission."
+    latest = chosen.find_last_where(choice => choice.mark is not none)
+      else return "No unmarked edition of this village earns this commission."
+    return "It can’t be done as it stands. Go back and rub out the mark in chapter {latest + 1}."
   }
 
   advice = survey.advice(commission, chosen) else return "You’ve earned it. Don’t change a word."
