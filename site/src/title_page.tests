@@ -1,5 +1,6 @@
 import test_tabs { BrowserTab, css, open_tab }
-import ./playing { open_book, pick, tell }
+import ./playing { cut, open_book, pick, tell }
+import ./rules/commission { Commission }
 import ./rules/story { Person }
 
 with test_tabs
@@ -10,7 +11,7 @@ test "a commission opens the book of the village that was chosen" {
   tab.click("Withymere →")
 
   // survey.tests counts these 807 by reading every edition from the start.
-  expect tab.texts(css(".odds")).first() == "Gentle · 807 of 15,625 editions"
+  expect tab.texts(css(".odds")).first() == "Gentle · 807 of 15,625 unmarked editions"
   tab.click(css("h3", text: "The Last-Page Twist"))
   expect tab.address() == "/?village=2&commission=twist&told=&page=1"
   tab.click("Whose Side of the Bridge")
@@ -20,7 +21,7 @@ test "a commission opens the book of the village that was chosen" {
 test "a commission that no edition earns can't be taken" {
   tab = open_tab("/?village=6")
   expect tab.texts(css(".offer:not([href]) h3")) == ["Forgive the Builder"]
-  expect tab.is_visible("No edition of this village earns it")
+  expect tab.is_visible("No unmarked edition of this village earns it")
 }
 
 test "the road ends at the last village" {
@@ -203,6 +204,96 @@ test "twelve editions each have a name and room of their own, on a phone too" {
       expect title.x + title.width <= earned.x and earned.x + earned.width + 8.0 <= returned.x
     }
   }
+}
+
+// Each link under "Your editions", with the book that it leads to.
+fn links(tab: BrowserTab) -> List<Text> {
+  tab.visit("/")
+  List.filled_by(tab.count(css(".finished a")), i => {
+    link = css(".finished a:nth-of-type({i + 1})")
+    href = tab.attribute(link, "href") else ""
+    book = href.replace("?village=1&commission=mercy&told=", "").replace("&page=7", "")
+    "{tab.texts(link).join("")}: {book}"
+  })
+}
+
+test "a marked book earns its commission, but never displaces a winner with fewer marks" {
+  set_time_limit(120s)
+  tab = open_book("bbbbrb", 7, marks: "43")
+  expect tab.texts(css(".stamp")) == ["Earned 1 mark"]
+  expect links(tab) == [] and tab.count(css(".seal")) == 0
+
+  tab.visit("/?commission=mercy&told=bbbbrb&page=4")
+  cut(tab, 3)
+  expect links(tab) == ["earned 1 mark: bbbbrb&marks=43"] and tab.count(css(".seal")) == 1
+
+  tab.click("Forgive the Builder, earned, 1 mark")
+  tab.click("The Arch")
+  cut(tab, 3)
+  tab.reload()
+  expect links(tab) == ["earned 1 mark: bbbbrb&marks=43", "earned 2 marks: bbbbrb&marks=33.43"]
+
+  tab.click("Forgive the Builder, earned, 2 marks")
+  expect tab.texts(css(".stamp")) == ["Earned 2 marks"]
+  tab.click("The Rain")
+  pick(tab, :reeve)
+  tab.click("Let Aldous tell it instead")
+  expect links(tab) == ["earned 1 mark: bbbrrb&marks=33"]
+
+  tab.visit("/?commission=mercy&told=bbbrrb&marks=33&page=3")
+  tab.click("Rub out the mark")
+  expect links(tab) == ["earned: bbbrrb"]
+}
+
+test "a half-told book keeps its marks, and finishing it takes out its bookmark" {
+  tab = open_book("bbbbr", 4)
+  cut(tab, 3)
+  tab.visit("/")
+  expect tab.texts(css(".bookmark")) == ["At chapter 6, 1 mark"]
+  tab.click(css("h3", text: "Forgive the Builder"))
+  expect tab.address().ends_with("told=bbbbr&marks=43&page=6")
+  tell(tab, :builder)
+  expect links(tab) == ["earned 1 mark: bbbbrb&marks=43"] and tab.count(css(".bookmark")) == 0
+}
+
+test "a winner that was saved before there was a pencil stays ahead of a marked one" {
+  tab = open_book("bbbbrb", 4)
+  tab.store(
+    :local,
+    "shelf",
+    `{"books":{"1/mercy":{"is_earned":true,"unfinished":[],`
+      + `"finished":["girl","girl","girl","girl","girl","girl"],`
+      + `"winner":["builder","builder","builder","reeve","reeve","builder"]}}}`,
+  )
+  cut(tab, 3)
+  expect links(tab) == ["earned: bbbrrb", "earned 1 mark: bbbbrb&marks=43"]
+}
+
+test "a marked winner in one tab spares the unmarked one that was just cast in another" {
+  marked = open_book("bbbbrb", 4)
+  clean = open_book("bbbrr", 6)
+  tell(clean, :builder)
+  cut(marked, 3)
+  expect links(clean) == ["earned: bbbrrb", "earned 1 mark: bbbbrb&marks=43"]
+}
+
+test "six rows of marked editions fit a laptop's window, and a phone's width" {
+  set_time_limit(120s)
+  tab = open_tab("/")
+  told = `["girl","girl","girl","girl","girl","girl"]`
+  record = `{"winner":` + told + `,"finished":` + told + `,"finished_marks":"31.41.51"}`
+  books = Commission.all.map(commission => "\"1/{commission.name}\":{record}")
+  tab.store(:local, "shelf", `{"books":{` + books.join(",") + "}}")
+  tab.resize(1280, 800)
+  expect tab.texts(css(".finished small")) == List.filled(6, "3 marks")
+  expect tab.bounding_box(css("main")).height <= 800.0
+  tab.resize(320, 800)
+  expect not tab.overflows_horizontally(css("html"))
+}
+
+test "the title page counts unmarked editions, whatever marks its address has" {
+  tab = open_tab("/?told=bbbbrb&marks=43")
+  expect tab.texts(css(".odds")).first() == "Gentle · 1,231 of 15,625 unmarked editions"
 }
 
 test "reading a friend's winning edition earns nothing" {

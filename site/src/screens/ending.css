@@ -51,6 +51,8 @@ header { --face-size: 4.2rem; display: flex; align-items: center; gap: 0.9rem }
   rotate: -6deg;
 }
 
+.stamp:has(small) { line-height: 1.1; text-align: center }
+.stamp small { display: block; color: inherit; font-size: 0.7rem; line-height: 1 }
 .earned .stamp { color: #2f6b45 }
 .row { grid-column: 1 / -1 }
 

@@ -69,6 +69,7 @@ view Outcome(village: Village, commission: Commission, reader: Reader, here: Pla
   <section class="outcome" class.earned={@is_earned}>
     <b class="stamp">
       if @is_earned { "Earned" } else { "Returned" }
+      if briefs.marks_in(here.edition) is some(marks) { <small>" {marks}"</small> }
     </b>
     <p class="reply">
       if @is_earned {

@@ -37,6 +37,7 @@ h2 { margin: 0; font-size: 2rem; font-weight: 400; line-height: 1.1 }
 .offer[href]:hover { border-color: var(--red); box-shadow: 0 4px 12px #5c431f44 }
 .offer[href]::after { content: "→"; position: absolute; right: 1rem; bottom: 0.8rem; color: var(--red) }
 .offer:not([href]) { border-style: dashed; opacity: 0.65 }
+.offer[href] .odds { padding-right: 1rem }
 h3 { margin: 0; color: var(--red); font-size: 1.2rem }
 
 .marks { position: absolute; top: -0.55rem; right: 0.7rem; display: flex; gap: 0.3rem }
@@ -51,6 +52,12 @@ h3 { margin: 0; color: var(--red); font-size: 1.2rem }
 .finished a { padding-block: 0.1rem }
 .earned { color: #2f6b45 }
 .returned { color: var(--red) }
+
+/* A count of marks goes under its link, and the offers make room for it in a laptop's window. */
+.finished a:has(small) { position: relative; padding-block: 0 0.85rem; line-height: 1.2 }
+.finished small { position: absolute; bottom: 1px; left: 0; color: inherit; font-size: 0.75rem; line-height: 1; white-space: nowrap }
+.offers:has(.finished small) .offer { padding-block: 0.7rem 0.45rem }
+.offers:has(.finished small) .offer::after { bottom: 0.4rem }
 
 nav { display: grid; grid-template-columns: 1fr auto 1fr; align-items: center; gap: 0.4rem 0.8rem }
 nav p { display: grid; grid-area: 1 / 2; line-height: 1.3; text-align: center }

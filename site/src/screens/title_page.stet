@@ -37,7 +37,8 @@ pub view TitlePage(village: Village, survey: Survey) {
       <h2>"What should the reader feel?"</h2>
       <p>
         "Give each of six chapters to one of five witnesses. Each tells only what they saw or heard, and none is neutral. "
-        "A reader follows along in the margin, and knows nothing but what you print."
+        "A reader follows along in the margin, and knows nothing but what you print. "
+        "You also have a blue pencil, good for three marks."
       </p>
       <ul class="commissions">
         for commission in Commission.all {
@@ -70,14 +71,14 @@ view Offer(village: Village, commission: Commission, ways: Int) {
     <p>{briefs.pitch(commission)}</p>
     <small class="odds">
       if ways == 0 {
-        "No edition of this village earns it"
+        "No unmarked edition of this village earns it"
       } else {
         <b>{briefs.difficulty(ways)}</b>
-        " · {ways.with_commas()} of {edition_count.with_commas()} editions"
+        " · {ways.with_commas()} of {edition_count.with_commas()} unmarked editions"
       }
     </small>
     <span class="marks">
-      if @start.page > 1 { <b class="bookmark">"At chapter {@start.page}"</b> }
+      if @start.page > 1 { <b class="bookmark">"At chapter {@start.page}{and_marks(@start.edition)}"</b> }
       if @progress.is_earned { <b class="seal">"✓ Earned"</b> }
     </span>
   </a>
@@ -105,11 +106,16 @@ view FinishedEditions(village: Village) {
 }
 
 view EditionLink(village: Village, commission: Commission, edition: Edition) {
-  mark: Literal = if commission.is_earned_by(village, edition) { "earned" } else { "returned" }
+  outcome: Literal = if commission.is_earned_by(village, edition) { "earned" } else { "returned" }
   review = Place { number: village.number, commission, edition, page: place.review_page }
 
-  <a class={mark} href={review.href()} aria-label="{briefs.title(commission)}, {mark}">{mark}</a>
+  <a class={outcome} href={review.href()} aria-label="{briefs.title(commission)}, {outcome}{and_marks(edition)}">
+    {outcome}
+    if briefs.marks_in(edition) is some(marks) { <small>" {marks}"</small> }
+  </a>
 }
+
+fn and_marks(edition: Edition) -> Text { briefs.marks_in(edition).map(marks => ", {marks}") else "" }
 
 view Villages(number: Number) {
   <nav aria-label="Villages">

@@ -1,5 +1,6 @@
 // How the publisher words each commission. None of this names the culprit.
 import ../rules/commission { Commission, Term }
+import ../rules/edition
 import ../rules/pencil { Choice }
 import ../rules/survey { Survey }
 
@@ -40,6 +41,12 @@ pub table difficulty(ways: Int) -> Str {
   0..=99    => "Hard"
   100..=799 => "Tricky"
   else      => "Gentle"
+}
+
+// Such as "2 marks", or none for an unmarked book.
+pub fn marks_in(book: [Choice]) -> Text? {
+  count = edition.mark_count(book)
+  if count == 0 { none } else { count.with_noun("mark", "marks") }
 }
 
 // The survey is of the editions that keep the chosen marks.
