@@ -119,6 +119,7 @@ test "the help opens and closes" {
   tab = open_book("", 1)
   tab.click("How it works")
   expect tab.is_visible("An enemy looms") and tab.has_text(css(".help"), "decided at the end")
+  expect tab.has_text(css(".help"), "A book may have three marks")
   tab.press("escape")
   expect not tab.is_visible("An enemy looms")
 }

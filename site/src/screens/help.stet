@@ -9,6 +9,20 @@ pub view Help(on.close) {
     <p>
       "Compare the five drafts of a chapter, and let one witness tell it. You can go back and recast any chapter, and the reader starts afresh. Only how they feel at the end counts, unless the commission says otherwise."
     </p>
+    <h3>"The blue pencil"</h3>
+    <p>
+      "A book may have three marks, one at most in a chapter. Once a chapter is told, use the pencil beside its heading to strike any passage but an only one."
+    </p>
+    <ul>
+      <li>"Cut it, and the rest close up. The reader never knows that it was there."</li>
+      <li>
+        "Or question the narrator about one of the five, and the answer takes its place. It’s the most pressing thing that they know, would tell, and left out. “Nothing more to tell” may be ignorance, or a secret."
+      </li>
+      <li>"Rub a mark out to use it elsewhere. Recasting a chapter rubs out its mark too."</li>
+      <li>
+        "A marked book can earn a commission, but never displaces a winner with fewer marks. Hints never propose a mark, and the title page counts only unmarked editions."
+      </li>
+    </ul>
     <h3>"The ticks"</h3>
     <p>
       "They follow the whole edition, whichever page is open. “Blames the culprit” and “guesses wrong after chapter 5” would give the answer away, so they’re marked “?” and decided at the end, once all six chapters are told. A term such as “blames Maren” can’t be met before chapter 5."
