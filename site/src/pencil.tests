@@ -131,3 +131,50 @@ test "a narrator who is hiding something looks just like one who knows no more" 
   tab.click("Ask about Jory")
   expect tab.texts(css(".remark"))[0] == "Yes, I read that in chapter 2."
 }
+
+// Jory's fourth opening is as short as any, and in village 6 he tells the scene with the longest
+// gist.
+test "the pencil keeps clear of the notes and slips in the margin" {
+  set_time_limit(120s)
+  marks = each("", "43r", "21.31.51")
+  tab = open_book("bbbfb", 4, village: 6, marks: marks)
+  for narrator in [Person.ferryman, :miller] {
+    pick(tab, narrator)
+    for width in [1400, 1280, 1000, 800, 650, 320] {
+      tab.resize(width, 800)
+      pencil = tab.bounding_box(css(".blue-pencil"))
+      for other in tab.bounding_boxes(css(".note, .slip, .unread, hgroup, .opening")) {
+        expect not pencil.overlaps(other)
+      }
+    }
+  }
+}
+
+test "the pencil and a struck gist add nothing to the height of the open book" {
+  set_time_limit(120s)
+  tab = open_book("bbbf", 4, village: 6, marks: each("", "43", "43r"))
+  tab.resize(1280, 800)
+  expect tab.bounding_box(css(".chapter")).y == tab.bounding_box(css(".right-page")).y + 24.0
+  expect tab.bounding_box(css("main")).height <= 800.0
+}
+
+test "on a phone, every button of the pencil can be reached and tapped" {
+  set_time_limit(120s)
+  tab = open_book("bbbbrb", 4)
+  tab.resize(320, 640)
+  strike(tab, 2)
+  expect not tab.overflows_horizontally(css(".marking"))
+  for box in tab.bounding_boxes(css(".marking button, .marking label, .blue-pencil button")) {
+    expect box.height >= 40.0 and box.x >= 0.0 and box.x + box.width <= 320.0
+  }
+
+  tab.click("Ask about Nell")
+  expect tab.address().contains("marks=42g") and not tab.overflows_horizontally(css("html"))
+}
+
+test "clicking about at random with the pencil in hand breaks nothing" {
+  set_time_limit(120s)
+  tab = open_book("gmrfgm", 3, marks: "21.41r")
+  strike(tab, 3)
+  tab.run_random_steps(40)
+}

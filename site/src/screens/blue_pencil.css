@@ -22,6 +22,11 @@ button { min-height: 1.8rem; padding: 0 0.4rem; border: 1px solid var(--pencil);
 button:enabled:not(.rubs-out) { background: var(--pencil); color: #fffaf0 }
 button:disabled { border-color: var(--rule); color: var(--faded) }
 
+/* In the narrower margin, a long gist in a wide font needs more room than a short opening leaves. */
+@media (40rem < width <= 74rem) {
+  .blue-pencil:has(del) ~ :global(.chapter .opening) { min-height: 6rem }
+}
+
 @media (max-width: 40rem) {
   .blue-pencil { position: static; width: auto; margin: -0.7rem 0.75rem 0.9rem }
   p { font-size: 0.95rem }
