@@ -42,6 +42,22 @@ spec fn Progress.first_winner(self, village: Village, commission: Commission) ->
   @editions(village, commission).first_where(book => commission.is_earned_by(village, book))
 }
 
+// If any listed book wins, the best winner does, and it comes first.
+proof fn best_comes_first(progress: Progress, village: Village, commission: Commission) {
+  spec best = progress.best_winner(village, commission)
+  claim if commission.is_earned_by(village, best) {
+    progress.first_winner(village, commission) == some(best)
+  } else {
+    progress.first_winner(village, commission) is none
+  }
+
+  claim every book in progress.editions(village, commission) {
+    if commission.is_earned_by(village, book) {
+      commission.is_earned_by(village, best) and mark_count(best) <= mark_count(book)
+    }
+  }
+}
+
 // Records that a cast or a mark turned one edition into another.
 fn Progress.record(
   edit self,
@@ -80,6 +96,7 @@ fn Progress.record(
     @unfinished == old @unfinished
   }
 
+  proof best_comes_first(self, village, commission)
   @is_earned = @is_earned or commission.is_earned_by(village, after)
   best = @best_winner(village, commission)
   @winner = if displaces(after, best, village, commission) { after } else { best }
@@ -89,6 +106,9 @@ fn Progress.record(
     @finished = after
     if @unfinished == before { @unfinished = [] }
   }
+
+  prove @best_winner(village, commission) == @winner
+  proof best_comes_first(self, village, commission)
 }
 
 // Progress as it's stored. The marks are written as in an address, and have fields of their own so

@@ -69,7 +69,7 @@ pub proof fn ticks_keep_the_secret(term: Term, one: Village, other: Village, cho
   claim term.tick(one, edition.reader_of(one, choices))
     == term.tick(other, edition.reader_of(other, choices))
 
-  edition.no_reading_between_the_lines(one, other, choices)
+  edition.no_reading_between_the_lines(one, choices, other, choices)
 }
 
 // Whether the term holds of the reader as they are now.

@@ -57,6 +57,11 @@ pub fn with_mark(take edition: Edition, village: Village, chapter: Chapter, mark
 }
 
 pub fn rub_out(take edition: Edition, chapter: Chapter) -> Edition {
+  claim every i in 0..6 { result.get(i)?.narrator == edition.get(i)?.narrator }
+  claim every i in 0..edition.size {
+    result[i].mark == if i == chapter - 1 { none } else { edition[i].mark }
+  }
+
   choice = edition.get(chapter - 1) else return edition
   cast(edition, chapter, choice.narrator)
 }
@@ -108,18 +113,24 @@ pub proof fn no_reading_ahead(village: Village, choices: [Choice], read: Size) {
   if read < choices.size { no_reading_ahead(village, choices[..choices.size - 1], read) }
 }
 
-// What was never printed can't sway the reader: two villages whose chapters read alike get the same
-// notes and opinions, whoever is really to blame in each.
-pub proof fn no_reading_between_the_lines(one: Village, other: Village, choices: [Choice]) {
-  require choices.size <= story.chapter_count
+// What was never printed can't sway the reader: two books whose chapters read alike get the same
+// notes and opinions, whoever is really to blame in each, and whatever was struck from either.
+pub proof fn no_reading_between_the_lines(
+  one: Village,
+  choices: [Choice],
+  other: Village,
+  other_choices: [Choice],
+) {
+  require choices.size == other_choices.size <= story.chapter_count
   require every i in 0..choices.size {
-    printed(one, choices[i], i + 1) == printed(other, choices[i], i + 1)
+    printed(one, choices[i], i + 1) == printed(other, other_choices[i], i + 1)
   }
 
-  claim reader_of(one, choices) == reader_of(other, choices)
+  claim reader_of(one, choices) == reader_of(other, other_choices)
 
   if not choices.is_empty() {
-    no_reading_between_the_lines(one, other, choices[..choices.size - 1])
+    spec last = choices.size - 1
+    no_reading_between_the_lines(one, choices[..last], other, other_choices[..last])
   }
 }
 

@@ -25,11 +25,7 @@ pub view BluePencil(
   live refusal = reason_not_to_mark(book, @draft)
 
   fn press() {
-    if choice.mark is none {
-      @opened_on = book
-    } else {
-      on.revise(edition.rub_out(book, chapter))
-    }
+    if choice.mark is none { @opened_on = book } else { on.revise(edition.rub_out(book, chapter)) }
   }
 
   <section class="blue-pencil" class.on-draft={not @is_told} aria-label="Blue pencil">

@@ -44,7 +44,13 @@ pub view Desk(village: Village, here: Place, chapter: Chapter) {
     </div>
     <div class="right-page">
       <tabs.Panel id="narrators" class="draft">
-        <BluePencil village={village} book={here.edition} chapter={chapter} choice={@choice} on.revise={revise(value)}/>
+        <BluePencil
+          village={village}
+          book={here.edition}
+          chapter={chapter}
+          choice={@choice}
+          on.revise={revise(value)}
+        />
         <ChapterText account={@account} reader={@reader}/>
       </tabs.Panel>
       <Foot reader={@reader} here={here} chapter={chapter} narrator={@narrator} on.give={give()}/>

@@ -78,7 +78,9 @@ view Offer(village: Village, commission: Commission, ways: Int) {
       }
     </small>
     <span class="marks">
-      if @start.page > 1 { <b class="bookmark">"At chapter {@start.page}{and_marks(@start.edition)}"</b> }
+      if @start.page > 1 {
+        <b class="bookmark">"At chapter {@start.page}{and_marks(@start.edition)}"</b>
+      }
       if @progress.is_earned { <b class="seal">"✓ Earned"</b> }
     </span>
   </a>
@@ -109,13 +111,19 @@ view EditionLink(village: Village, commission: Commission, edition: Edition) {
   outcome: Literal = if commission.is_earned_by(village, edition) { "earned" } else { "returned" }
   review = Place { number: village.number, commission, edition, page: place.review_page }
 
-  <a class={outcome} href={review.href()} aria-label="{briefs.title(commission)}, {outcome}{and_marks(edition)}">
+  <a
+    class={outcome}
+    href={review.href()}
+    aria-label="{briefs.title(commission)}, {outcome}{and_marks(edition)}"
+  >
     {outcome}
     if briefs.marks_in(edition) is some(marks) { <small>" {marks}"</small> }
   </a>
 }
 
-fn and_marks(edition: Edition) -> Text { briefs.marks_in(edition).map(marks => ", {marks}") else "" }
+fn and_marks(edition: Edition) -> Text {
+  briefs.marks_in(edition).map(marks => ", {marks}") else ""
+}
 
 view Villages(number: Number) {
   <nav aria-label="Villages">
