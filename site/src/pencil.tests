@@ -158,6 +158,13 @@ test "the pencil and a struck gist add nothing to the height of the open book" {
   expect tab.bounding_box(css("main")).height <= 800.0
 }
 
+test "an answer that's two lines longer than the struck passage still fits the window" {
+  set_time_limit(120s)
+  tab = open_book("mmgmfm", 5, village: 563, marks: each("", "52b"))
+  tab.resize(1280, 800)
+  expect tab.bounding_box(css("main")).height <= 800.0
+}
+
 test "on a phone, every button of the pencil can be reached and tapped" {
   set_time_limit(120s)
   tab = open_book("bbbbrb", 4)

@@ -28,7 +28,12 @@ pub view BluePencil(
     if choice.mark is none { @opened_on = book } else { on.revise(edition.rub_out(book, chapter)) }
   }
 
-  <section class="blue-pencil" class.on-draft={not @is_told} aria-label="Blue pencil">
+  <section
+    class="blue-pencil"
+    class.on-draft={not @is_told}
+    class.asked={choice.mark?.about is not none}
+    aria-label="Blue pencil"
+  >
     <div role="status">
       <p class="marks-left">
         <Icon name={icons.pencil}/>
