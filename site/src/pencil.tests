@@ -87,6 +87,8 @@ test "Back closes the pencil's dialog if it takes the chapter away" {
   expect tab.is_visible("Cut passage 1")
   tab.back()
   expect not tab.is_visible("Cut passage 1")
+  tell(tab, :builder)
+  expect not tab.is_visible("Cut passage 1")
 }
 
 fn slip_on(tab: BrowserTab, about: Person) -> Text {

@@ -24,6 +24,13 @@ pub view BluePencil(
   live is_told = book.get(chapter - 1) == choice
   live refusal = reason_not_to_mark(book, @draft)
 
+  // Otherwise the dialog would come back by itself when that book did.
+  task forget_dialog {
+    run while @opened_on != book
+
+    @opened_on = none
+  }
+
   fn press() {
     if choice.mark is none { @opened_on = book } else { on.revise(edition.rub_out(book, chapter)) }
   }
