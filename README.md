@@ -5,9 +5,9 @@ tells each of six chapters, and a reader in the margin decides whom to blame and
 
 Take a commission on the title page, such as forgiveness for the builder. In each chapter, pick a
 face to see that witness's draft and drawing, and let one of them tell it. You can recast any
-chapter, or ask for a hint. At the end come the reader's review, your edition to link to or
-download, and what really happened. There are 9,999 villages. They share a cast and 55 written
-scenes, and each generates its own culprit, events, witnesses, gossip and loyalties.
+chapter, mark it with the blue pencil, or ask for a hint. At the end come the reader's review, your
+edition to link to or download, and what really happened. There are 9,999 villages. They share a cast
+and 55 written scenes, and each generates its own culprit, events, witnesses, gossip and loyalties.
 
 It's written in Stet, whose pages are experimental. It has been tried only in Chromium.
 
@@ -42,14 +42,26 @@ scene is told, how the narrator knows of it, and in what tone. They stop short o
 hand-written sentences mean, and of what the page draws.
 
 **A narrator reports only what they witnessed, or had been told by that chapter.**
-- Proved: every passage is of a real event that has already happened, which the narrator knew by
-  then in the way that the passage says. Every rumor leads back to a witness, and the words that
-  introduce hearsay name its teller.
-- Proved: no chapter is empty, and each has three passages unless the narrator has fewer things that
-  they'd tell. A passage is fond or harsh exactly when the narrator loves or resents its actor. Until
-  the inquest, no narrator's chapter has their own guilt or grief, a friend's guilt, or an enemy's
-  grief or alibi. That doesn't cover what they tell a neighbor.
-- Only tested: which things a narrator picks, in what order, and that they pick none twice.
+- Proved: every passage, even an answer, is of a real event that has already happened, which the
+  narrator knew by then in the way that the passage says. Every rumor leads back to a witness, and
+  the words that introduce hearsay name its teller.
+- Proved: no chapter is empty, and each draft has three passages unless the narrator has fewer things
+  that they'd tell. A passage is fond or harsh exactly when the narrator loves or resents its actor.
+  Until the inquest, no narrator's chapter or answer has their own guilt or grief, a friend's guilt,
+  or an enemy's grief or alibi. That doesn't cover what they tell a neighbor.
+- Proved: an answer is about the person who was named, and isn't in the unmarked draft. There's none
+  only if that draft has all that the narrator would tell of them.
+- Only tested: which things a narrator picks, for a draft or an answer, in what order, and that they
+  pick none twice.
+
+**A struck passage leaves no trace in the reader or the finished text.**
+- Proved: a marked chapter is its draft without the struck passage, and with any answer in its place.
+  An unmarked one is its draft. The reader gets just those chapters, and two books whose chapters
+  read alike get the same notes and opinions, whatever was struck from either.
+- Proved: a mark is made exactly when the rules above allow it, and changes no other chapter.
+  Recasting a chapter or rubbing out its mark leaves the other marks as they were.
+- Only tested: reading marks from an address, that the drawings, the finished edition and its
+  download follow the marks, and that "nothing more to tell" always looks the same.
 
 **The reader judges solely from chapters already read.**
 - Proved: the reader makes one note on each passage of each chapter, in order, and knows those scenes
@@ -71,8 +83,8 @@ hand-written sentences mean, and of what the page draws.
   chapters have narrators, and no other term ever is. A term such as "blames Maren" is unmet until
   five do.
 - Only tested: what else it takes to meet each term, and the marks and words that the page shows.
-- Hints aren't covered, since the player asks for them. Nor is the wording of A Convenient Villain,
-  which names someone innocent.
+- Hints aren't covered, since the player asks for them, and nor are the slips of drafts and answers.
+  Nor is the wording of A Convenient Villain, which names someone innocent.
 
 **The events never change.**
 - The compiler sees to it that no other module writes to a village.
@@ -95,17 +107,19 @@ sentences change, or a scene's prop, or what the reader says of a thousand sampl
 to read them for before you record the new fingerprint.
 
 **Once a winning book is saved, the title page always has one for that commission.**
-- Proved: a winning book that's cast becomes its commission's one listed edition, and no other cast
-  changes which winning book is listed, even in an old save. The last finished book is listed too,
-  and none twice.
-- Proved: the record of a commission holds the book that was just cast, a half-told book never
+- Proved: a winning book that's saved becomes its commission's one listed edition, unless a winner
+  with fewer marks is listed, and then it comes second. No book that loses changes which winner comes
+  first, even in an old save. The last finished book is listed too, and none twice.
+- Proved: the record of a commission holds the book that was just saved, a half-told book never
   displaces a finished one, a finished book displaces no half-told one but its own, and what's earned
   stays earned.
-- Only tested: storing that record, that opening a link saves nothing, and the links and their marks.
+- Only tested: storing that record and its books' marks, that opening a link saves nothing, and the
+  links and their words.
 
 The commissions, the counts of winning editions, the hints, the slips, and all that the page draws
 are only tested. printing.tests reads back the prose and the drawing of every draft of two villages.
-banks.tests measures the river chart in Chromium, where each face has a lane to itself.
+banks.tests measures the river chart in Chromium, where each face has a lane to itself, and
+pencil.tests measures the pencil there.
 
 ## Choices that the brief left open
 
@@ -120,25 +134,33 @@ banks.tests measures the river chart in Chromium, where each face has a lane to 
   suspect, but blame nobody.
 - The ticks follow the whole edition, whichever page is open. The reader never sees them.
 - An alibi explains an errand without retelling it, since its narrator may not know of the errand.
-- The page reads all 15,625 editions of a village, which takes about a third of a second, and
+- The page reads all 15,625 unmarked editions of a village, which takes about a third of a second, and
   doesn't offer a commission that none of them earns.
 - The edition is kept in the address. For each commission of each village, the browser's storage has
   whether it was earned, the last book left half told, the last one finished and the last one that
-  earned it. So a newer book of each sort replaces the older, and Back doesn't undo that.
-- "Your editions" links to the winning book as "earned", and to the last finished one as "returned"
-  if it didn't win. An old save's finished book counts as its winner if it earns the commission.
+  earned it with the fewest marks. So a newer book replaces the older, and Back doesn't undo that.
+- "Your editions" links to that winner and to the last finished book, each as "earned" or "returned".
+  An old save's finished book counts as its winner if it earns the commission.
+- The struck gist is in the margin beside the chapter's heading, or above it on a phone, so that it
+  adds no height to the open book. A chapter with an answer is set closer on a wide screen, but a very
+  long answer can still run past the window, as a long draft does.
+- A link lists its marks by chapter, and has no `marks` if there are none. A half-told book's
+  bookmark shows its count of marks too.
+- A tab that still runs the release before the pencil can read a new save, but drops its marks when
+  it next saves.
 - A change to how villages are generated would change what old links show, so the tests refuse one.
 
 ## The code
 
 | In site/src | What it has |
 |-|-|
-| rules/ | Villages, narration, the reader and the commissions, with no vars or views |
+| rules/ | Villages, narration, the pencil, the reader and the commissions, with no vars or views |
 | words/ | The scenes, the narrators' voices, the margin notes and the review |
 | art/ | The SVG: faces, the valley, the vignettes and the river chart |
 | screens/ | The title page, the open book and the ending |
 | place.stet, shelf.stet | The address, and what's saved |
 
-The page uses Stet's look, tabs, dialog, toasts and data table. It leaves out tooltips, since every
-label is in plain view, and shortcuts, since the tabs' arrow keys already move among the witnesses.
+The page uses Stet's look, tabs, dialog, toasts, icons and data table. It leaves out tooltips, since
+every label is in plain view, and shortcuts, since the tabs' arrow keys already move among the
+witnesses. The pencil opens a dialog and not a menu, since it shows a passage and five slips at once.
 "Your editions" is a plain list of links, with nothing to sort or search.

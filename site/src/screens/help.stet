@@ -11,7 +11,7 @@ pub view Help(on.close) {
     </p>
     <h3>"The blue pencil"</h3>
     <p>
-      "A book may have three marks, one at most in a chapter. Once a chapter is told, use the pencil beside its heading to strike any passage but an only one."
+      "A book may have three marks, one at most in a chapter. Once a chapter is told, press “Use the blue pencil” and strike a passage. A chapter’s only passage can’t be struck."
     </p>
     <ul>
       <li>"Cut it, and the rest close up. The reader never knows that it was there."</li>
