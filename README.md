@@ -35,6 +35,23 @@ It's written in Stet, whose pages are experimental. It has been tried only in Ch
   such edition wins, it says to rub out the mark in the latest chapter. The title page counts and
   offers commissions by unmarked editions.
 
+## Handovers
+
+- If a chapter's narrator didn't tell the chapter before, its opening ends with a *handover*: one
+  sentence in their own voice, with the gist of one passage of that chapter, word for word.
+- It takes up the last passage that will do, of that chapter as it's printed. If none will, the
+  opening stays as it is.
+- A passage won't do if it's about the new narrator, or if their own chapter, as marked, prints it.
+  The rules for all that a narrator says hold here too. So it won't do if they hadn't seen it or been
+  told of it by their chapter, or if it's something they'd hide until the inquest. Being in the chapter
+  before doesn't count as being told. If they only heard of it, the handover says from whom.
+- A handover isn't a passage. It has no number, slip, note or drawing, can't be struck, and doesn't
+  move the reader.
+- It's worked out from the narrators and the marks, so it's in no address or save. Each draft shows
+  the one that it would have, and the open book, the finished edition and the download agree.
+- On a wide screen, the open book sets a chapter with a handover as closely as one with an answer. It
+  may still scroll.
+
 ## The rules that it keeps
 
 The proofs hold for every village and edition, for calls that return. They're about *passages*: which
