@@ -1,7 +1,7 @@
 // What a witness puts in a chapter: the few things, of those they know, that are most on their
 // mind.
 import ./event { Event }
-import ./story { Account, Chapter, Kind, Passage, Person, Scene, Slant }
+import ./story { Account, Chapter, Kind, Passage, Person, Scene, Slant, Source }
 import ./village { Village }
 
 pub const passages_in_a_chapter = 3
@@ -43,7 +43,7 @@ pub spec fn would_hide(scene: Scene, village: Village, narrator: Person) -> Bool
 }
 
 // Whether the narrator knows of the event by this chapter, and is willing or sworn to tell it.
-spec fn can_tell(event: Event, village: Village, narrator: Person, chapter: Chapter) -> Bool {
+pub spec fn can_tell(event: Event, village: Village, narrator: Person, chapter: Chapter) -> Bool {
   event.source_for(narrator, chapter) is not none
     and (chapter == story.inquest or not would_hide(event.scene, village, narrator))
 }
@@ -104,6 +104,18 @@ pub fn answer(village: Village, narrator: Person, chapter: Chapter, about: Perso
       scene = candidate.passage.scene
       scene.actor == about and draft.passages.all(passage => passage.scene != scene)
     })?.passage
+}
+
+// How the narrator knows of the scene. Returns none if they don't, or won't speak of it yet.
+pub fn source_to_cite(
+  village: Village,
+  narrator: Person,
+  chapter: Chapter,
+  scene: Scene,
+) -> Source? {
+  village.events
+    .filter_map(event => consider(event, village, narrator, chapter))
+    .first_where(candidate => candidate.passage.scene == scene)?.passage.source
 }
 
 fn most_pressing_first(village: Village, narrator: Person, chapter: Chapter) -> List<Candidate> {

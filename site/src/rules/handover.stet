@@ -1,0 +1,71 @@
+// What a new narrator picks up from the chapter before. It's no part of an Account, so it can't be
+// struck or drawn, and never reaches the reader.
+import ./edition
+import ./narration
+import ./pencil { Choice, printed }
+import ./story { Account, Chapter, Scene, Source }
+import ./village { Village }
+
+// The source is the new narrator's own, and not that of the passage that they take up.
+pub data Handover { scene: Scene, source: Source }
+
+// Whether the narrator of this chapter may take the scene up.
+spec fn will_do(scene: Scene, village: Village, choice: Choice, chapter: Chapter) -> Bool {
+  scene.actor != choice.narrator
+    and (every passage in printed(village, choice, chapter).passages { passage.scene != scene })
+    and any event in village.events {
+      event.scene == scene and narration.can_tell(event, village, choice.narrator, chapter)
+    }
+}
+
+// The handover of the chapter that follows the earlier ones, if it's told and marked as chosen.
+pub fn handover_after(village: Village, earlier: [Choice], choice: Choice) -> Handover? {
+  require earlier.size < story.chapter_count
+
+  // Only a new voice has one. It's on the last passage that will do, of those that are printed.
+  claim if earlier.last() is some(previous) and previous.narrator != choice.narrator {
+    passages = printed(village, previous, earlier.size).passages
+    match result {
+      none => every passage in passages {
+        not will_do(passage.scene, village, choice, earlier.size + 1)
+      }
+      some(handover) => any i in 0..passages.size {
+        passages[i].scene == handover.scene
+          and will_do(handover.scene, village, choice, earlier.size + 1)
+          and every below in i + 1..passages.size {
+            not will_do(passages[below].scene, village, choice, earlier.size + 1)
+          }
+      }
+    }
+  } else {
+    result is none
+  }
+
+  // It gets nothing out of a narrator that they didn't know in that way, or would hide.
+  claim if result is some(handover) {
+    (earlier.size + 1 == story.inquest
+        or not narration.would_hide(handover.scene, village, choice.narrator))
+      and any event in village.events {
+        event.scene == handover.scene
+          and event.is_known(choice.narrator, earlier.size + 1, handover.source)
+      }
+  }
+
+  // It's never news to the reader, so it can't spoil a surprise.
+  claim if result is some(handover) { edition.reader_of(village, earlier).knows(handover.scene) }
+
+  previous = try earlier.last()
+  if previous.narrator == choice.narrator { return none }
+  account = printed(village, choice, earlier.size + 1)
+  printed(village, previous, earlier.size).passages
+    .filter_map(passage => take_up(passage.scene, village, account))
+    .last()
+}
+
+// Returns none if the scene won't do.
+fn take_up(scene: Scene, village: Village, account: Account) -> Handover? {
+  if scene.actor == account.narrator { return none }
+  if account.passages.any(passage => passage.scene == scene) { return none }
+  source = try narration.source_to_cite(village, account.narrator, account.chapter, scene)
+  Handover { scene, source }
+}
