@@ -46,6 +46,13 @@ test "each narrator's voice has been proofread since it last changed" {
     == ["2ae1dd6d35d8", "287ae030263d", "a0d8705e2066", "ca18ab450e77", "07d9422bc770"]
 }
 
+test "the handovers' wordings have been proofread since they last changed" {
+  wordings = Person.all.map(
+    narrator => "{voices.taking_up(narrator)}\n{voices.taking_up_hearsay(narrator, "someone")}"
+  )
+  expect fingerprint(wordings.join("\n")) == "696155ff0b04"
+}
+
 // A prop can give a scene away as surely as a word can.
 test "what each scene is drawn with has been checked since it last changed" {
   var settings = Text()

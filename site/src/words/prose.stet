@@ -1,6 +1,7 @@
 // Turns an account into paragraphs. It's given no village, so it can't say more than the narrator
 // did.
-import ../rules/story { Account, Passage }
+import ../rules/handover { Handover }
+import ../rules/story { Account, Passage, Person }
 import ./names
 import ./script
 import ./voices
@@ -11,6 +12,17 @@ pub data Paragraph { lead: Text, body: Text, aside: Text }
 pub fn Paragraph.text(self) -> Text { "{@lead} {@body} {@aside}".trim() }
 
 pub fn opening(account: Account) -> Text { voices.opening(account.narrator, account.chapter) }
+
+pub fn handover_sentence(narrator: Person, handover: Handover) -> Text {
+  claim result.contains(script.of(handover.scene).gist)
+  claim if handover.source is :told_by(teller) { result.contains(teller.first_name) }
+
+  gist = script.of(handover.scene).gist
+  match handover.source {
+    :witnessed => "{voices.taking_up(narrator)} {gist}."
+    :told_by(teller) => "{voices.taking_up_hearsay(narrator, teller.first_name)} {gist}."
+  }
+}
 
 pub fn paragraph(account: Account, position: Int) -> Paragraph {
   require 0 <= position < account.passages.size

@@ -86,6 +86,30 @@ test "a paragraph says when its scene happened, if that was in an earlier chapte
   }
 }
 
+// The narrator's own words in a handover, which are all that comes before the gist.
+fn handing_over(narrator: Person, scene: Scene, source: Source) -> Text {
+  sentence = handover_sentence(narrator, Handover { scene, source })
+  sentence.strip_suffix(" {script.of(scene).gist}.") else panic("no gist in {sentence}")
+}
+
+test "a handover is one sentence with the whole gist, and names a teller only for hearsay" {
+  (narrator, scene) = (each(Person.all), Scene { actor: each(Person.all), kind: each(Kind.all) })
+  seen = handing_over(narrator, scene, :witnessed)
+  expect people_in(seen) == [] and found_in(seen, of_hearing) == []
+  for teller in Person.all {
+    heard = handing_over(narrator, scene, :told_by(teller))
+    expect people_in(heard) == [teller]
+    expect found_in(heard, of_hearing) != [] and found_in(heard, of_seeing) == []
+    expect not "{seen} {heard} {script.of(scene).gist}".bytes.any(c => c is '.' | '!' | '?')
+  }
+}
+
+test "no two narrators word a handover alike" {
+  (scene, source) =
+    (Scene { actor: :girl, kind: :omen }, each(Source.witnessed, Source.told_by(:miller)))
+  expect Set.of(Person.all.map(narrator => handing_over(narrator, scene, source))).size == 5
+}
+
 // What may follow "I" from someone who wasn't there: an opinion, and never a memory.
 const of_opinion = [
   "am", "believe", "could", "dare", "expect", "grant", "know", "never", "say", "should", "suppose",

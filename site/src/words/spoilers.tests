@@ -74,6 +74,12 @@ test "no title or opening gives away what's to come" {
   expect spoilers(voices.opening(narrator, chapter), chapter) == []
 }
 
+test "no words that lead in to a handover give away what's to come" {
+  narrator = each(Person.all)
+  expect spoilers("{voices.taking_up(narrator)} {voices.taking_up_hearsay(narrator, "Bess")}", 2)
+    == []
+}
+
 test "no paragraph, slip or note gives away what's to come, even at its earliest" {
   (kind, slant) = (each(Kind.all), each(Slant.all))
   chapter = earliest(kind, slant)

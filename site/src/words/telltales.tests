@@ -103,3 +103,9 @@ test "an opening gives away no scene, and names no other witness" {
   expect leaks(opening, []) == []
   expect people_in(opening).all(person => person == narrator)
 }
+
+test "the words that lead in to a handover give away no scene" {
+  narrator = each(Person.all)
+  expect leaks("{voices.taking_up(narrator)} {voices.taking_up_hearsay(narrator, "Bess")}", [])
+    == []
+}

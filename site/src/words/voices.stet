@@ -1,8 +1,8 @@
 // How each narrator talks, apart from the scenes that they report.
 import ../rules/story { Chapter, Person }
 
-// An opening reports none of the village's scenes. It has only the weather, the state of the
-// bridge, and the narrator's own day.
+// Up to its handover, an opening reports none of the village's scenes. It has only the weather, the
+// state of the bridge, and the narrator's own day.
 pub table opening(narrator: Person, chapter: Chapter) -> Str {
   :builder  | 1 => "We laid the first stone on the ninth of March, in a light wind. The river is ninety feet across. I had been told that the people were the difficult part."
   :builder  | 2 => "By June the piers stood clear of the water, plumb to a quarter inch. I had learned everybody’s name, and nobody had used mine."
@@ -34,6 +34,23 @@ pub table opening(narrator: Person, chapter: Chapter) -> Str {
   :girl     | 4 => "It has rained so much that even the geese have had enough. Wil is polishing his harness for the fair. He has done it twice."
   :girl     | 5 => "Wil got up in the night, to be first. He said go back to sleep, I’ll bring you a ribbon. Then the bridge fell down. I am going to tell it fast."
   :girl     | _ => "Yes, sir, I know what an oath is. I can see over if I stand on the box. It is snowing on Wil, and I would like to get this done."
+}
+
+// A handover is one of these two, and then a gist. The second is for what was only heard of.
+pub table taking_up(narrator: Person) -> Str {
+  :builder  => "I carry one entry forward:"
+  :reeve    => "I take it as read that"
+  :miller   => "And yes,"
+  :ferryman => "True enough,"
+  :girl     => "I already knew the bit where"
+}
+
+pub table taking_up_hearsay(narrator: Person, teller: Str) -> Text {
+  :builder  | _ => "I carry forward {teller}’s report that"
+  :reeve    | _ => "I was duly informed by {teller} that"
+  :miller   | _ => "And yes, I heard from {teller} that"
+  :ferryman | _ => "Heard as much from {teller}:"
+  :girl     | _ => "{teller} already told me the bit where"
 }
 
 // Each of the rest has one wording for each place in a chapter, so that none is heard twice there.
