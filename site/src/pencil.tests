@@ -162,7 +162,10 @@ test "the pencil and a struck gist add nothing to the height of the open book" {
 
 test "an answer that's two lines longer than the struck passage still fits the window" {
   set_time_limit(120s)
-  tab = open_book("mmgmfm", 5, village: 563, marks: each("", "52b"))
+
+  // After Bess's chapter, Jory's has a handover too. With both that and the answer, it may scroll.
+  (told, marks) = each(("mmgffm", ""), ("mmgffm", "52b"), ("mmgmfm", ""))
+  tab = open_book(told, 5, village: 563, marks: marks)
   tab.resize(1280, 800)
   expect tab.bounding_box(css("main")).height <= 800.0
 }

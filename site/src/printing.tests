@@ -1,8 +1,11 @@
 // The proofs end at an account and a reader. These tests read back what the page makes of them.
 import test_tabs { BrowserTab, css }
 import ./art/staging
+import ./place { Place }
 import ./playing { open_book, pick, strike, tell }
+import ./rules/handover { Handover, handover_after }
 import ./rules/narration { answer, narrate }
+import ./rules/pencil { Choice, Mark }
 import ./rules/story { Account, Person, Scene }
 import ./rules/village { Village }
 import ./words/prose
@@ -15,8 +18,17 @@ with test_tabs
 // A chapter's heading and its opening come before its first passage.
 fn line_of(position: Int) -> Text { ".chapter > .line:nth-child({position + 3})" }
 
-fn expect_prose(tab: BrowserTab, account: Account) {
-  expect tab.texts(css(".opening")) == [voices.opening(account.narrator, account.chapter)]
+// The handover that this choice would have, in a chapter of the book at such an address.
+fn handover_in(number: Int, told: Str, chapter: Int, choice: Choice, marks: Str = "") -> Handover? {
+  here = Place.parse("{number}", "", told, "", marks: marks)
+  handover_after(Village(here.number), here.edition[..chapter - 1], choice)
+}
+
+fn expect_prose(tab: BrowserTab, account: Account, handover: Handover?) {
+  opening = prose.opening(account, handover)
+  usual = voices.opening(account.narrator, account.chapter)
+  expect opening.starts_with(usual) and (opening == usual) == (handover is none)
+  expect tab.texts(css(".opening")) == [opening]
   expect tab.texts(css(".passage"))
     == List.filled_by(account.passages.size, position => prose.paragraph(account, position).text())
 }
@@ -74,7 +86,7 @@ test "each of a village's thirty drafts prints and draws its account, and tells 
   for narrator in Person.all {
     pick(tab, narrator)
     account = narrate(Village(number), narrator, chapter)
-    expect_prose(tab, account)
+    expect_prose(tab, account, handover_in(number, "gmrfb", chapter, Choice { narrator }))
     expect_drawing(tab, account)
     expect_description(tab, account)
     expect_slips(tab, account)
@@ -121,7 +133,8 @@ test "every answer in a chapter is printed and drawn in its place, and does what
     strike(tab, position + 1)
     slip = tab.texts(css("#answer-{about.name} .standing")).join("")
     tab.click("Ask about {about.first_name}")
-    expect_prose(tab, account)
+    choice = Choice { narrator, mark: Mark { position, about } }
+    expect_prose(tab, account, handover_in(49, "bfmmbg", chapter, choice, marks: "21"))
     expect_drawing(tab, account)
     expect_description(tab, account)
     expect_promise_kept(tab, slip, position)
@@ -136,7 +149,7 @@ test "a surprise stands beside each revelation's first printing, on the desk and
   var printed = List<Scene>(), lines = List<Text>()
   for i, narrator in [Person.girl, :miller, :miller, :reeve, :ferryman, :miller] {
     account = narrate(Village(number), narrator, i + 1)
-    expect_prose(tab, account)
+    expect_prose(tab, account, handover_in(number, "gmmrfm", i + 1, Choice { narrator }))
     for position, passage in account.passages {
       is_surprise = passage.scene.kind.is_revelation and not printed.has(passage.scene)
       expect tab.count(css("{line_of(position)} .surprise")) == if is_surprise { 1 } else { 0 }

@@ -22,12 +22,6 @@ button { min-height: 1.8rem; padding: 0 0.4rem; border: 1px solid var(--pencil);
 button:enabled:not(.rubs-out) { background: var(--pencil); color: #fffaf0 }
 button:disabled { border-color: var(--rule); color: var(--faded) }
 
-/* An answer may be longer than the passage that it replaces, so its chapter is set closer. */
-@media (width > 74rem) {
-  .asked ~ :global(.chapter :is(.opening, .passage)) { line-height: 1.34 }
-  .asked ~ :global(.chapter .passage) { padding-bottom: 0.55rem }
-}
-
 /* In the narrower margin, a long gist in a wide font needs more room than a short opening leaves. */
 @media (40rem < width <= 74rem) {
   .blue-pencil:has(del) ~ :global(.chapter .opening) { min-height: 6rem }

@@ -38,7 +38,6 @@ pub view BluePencil(
   <section
     class="blue-pencil"
     class.on-draft={not @is_told}
-    class.asked={choice.mark?.about is not none}
     aria-label="Blue pencil"
   >
     <div role="status">

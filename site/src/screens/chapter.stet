@@ -1,4 +1,5 @@
 // A chapter's text, with a margin beside each paragraph.
+import ../rules/handover { Handover }
 import ../rules/reader { Reader }
 import ../rules/story { Account }
 import ../words/names
@@ -6,7 +7,7 @@ import ../words/prose
 import ./margin { MarginNote, Slip }
 
 // The chapter is shown as a draft if the reader hasn't got this far.
-pub view ChapterText(account: Account, reader: Reader) {
+pub view ChapterText(account: Account, handover: Handover?, reader: Reader) {
   live notes = reader.notes_on(account.chapter)
 
   <article class="chapter person-{account.narrator.name}">
@@ -21,7 +22,7 @@ pub view ChapterText(account: Account, reader: Reader) {
         </p>
       }
     </header>
-    <div class="line"><p class="opening">{prose.opening(account)}</p></div>
+    <div class="line"><p class="opening">{prose.opening(account, handover)}</p></div>
     for position, passage in account.passages key position {
       paragraph = prose.paragraph(account, position)
       <div class="line">

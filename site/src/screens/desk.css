@@ -10,6 +10,11 @@
   background: var(--margin-rule);
 }
 
+@media (width > 74rem) {
+  .set-closer :global(.chapter :is(.opening, .passage)) { line-height: 1.34 }
+  .set-closer :global(.chapter .passage) { padding-bottom: 0.55rem }
+}
+
 @media (max-width: 62rem) {
   .right-page { grid-area: auto }
   .left-page { display: contents }

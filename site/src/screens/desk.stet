@@ -5,6 +5,7 @@ import ../art/banks { Banks }
 import ../art/plate { Plate }
 import ../place { Place }
 import ../rules/edition { Edition }
+import ../rules/handover { handover_after }
 import ../rules/pencil { Choice, printed }
 import ../rules/story { Chapter, Person }
 import ../rules/village { Village }
@@ -24,6 +25,10 @@ pub view Desk(village: Village, here: Place, chapter: Chapter) {
   // A mark belongs to the draft that it was made on.
   live choice = Choice { narrator: @narrator, mark: if @is_read { @chosen?.mark } else { none } }
   live account = printed(village, @choice, chapter)
+  live handover = handover_after(village, here.edition[..chapter - 1], @choice)
+
+  // A handover lengthens the opening, and an answer may be longer than the passage that it replaces.
+  live is_set_closer = @handover is not none or @choice.mark?.about is not none
 
   // On turning back, the reader is shown as they were then, with no word of the later chapters.
   live reader =
@@ -42,7 +47,7 @@ pub view Desk(village: Village, here: Place, chapter: Chapter) {
       <Witnesses village={village} selected={@narrator} on.select={@picked = value}/>
       <Plate account={@account}/>
     </div>
-    <div class="right-page">
+    <div class="right-page" class.set-closer={@is_set_closer}>
       <tabs.Panel id="narrators" class="draft">
         <BluePencil
           village={village}
@@ -51,7 +56,7 @@ pub view Desk(village: Village, here: Place, chapter: Chapter) {
           choice={@choice}
           on.revise={revise(value)}
         />
-        <ChapterText account={@account} reader={@reader}/>
+        <ChapterText account={@account} handover={@handover} reader={@reader}/>
       </tabs.Panel>
       <Foot reader={@reader} here={here} chapter={chapter} narrator={@narrator} on.give={give()}/>
     </div>

@@ -3,6 +3,7 @@ import browser
 import widgets/toasts
 import ../art/plate { Plate }
 import ../rules/edition { Edition }
+import ../rules/handover { handover_after }
 import ../rules/pencil { printed }
 import ../rules/reader { Reader }
 import ../rules/village { Village }
@@ -21,7 +22,7 @@ action copy_link() {
 }
 
 pub view WholeBook(village: Village, edition: Edition, reader: Reader) {
-  live chapters = List.filled_by(edition.size, i => printed(village, edition[i], i + 1))
+  live chapters = List.filled_by(edition.size, i => (printed(village, edition[i], i + 1), handover_after(village, edition[..i], edition[i])))
 
   fn download() {
     Files.download(
@@ -33,10 +34,10 @@ pub view WholeBook(village: Village, edition: Edition, reader: Reader) {
     <button on.click={copy_link()}>"Copy a link to it"</button>
     <button on.click={download()}>"Download the text"</button>
   </div>
-  for account in @chapters key account.chapter {
+  for (account, handover) in @chapters key account.chapter {
     <div class="spread">
       <div class="illustration"><Plate account={account}/></div>
-      <div class="text"><ChapterText account={account} reader={reader}/></div>
+      <div class="text"><ChapterText account={account} handover={handover} reader={reader}/></div>
     </div>
   }
 }

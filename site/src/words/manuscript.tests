@@ -1,4 +1,5 @@
 import ../rules/edition { reader_of }
+import ../rules/handover { handover_after }
 import ../rules/narration { narrate }
 import ../rules/pencil { Choice, printed }
 import ../rules/story { Scene }
@@ -12,14 +13,15 @@ test "all that's printed by the end of a chapter keeps to the scenes that were t
 ) {
   village = Village(number)
   finished = reader_of(village, choices)
-  var chapters = List<Account>(), told = List<Scene>()
+  var chapters = List<(Account, Handover?)>(), told = List<Scene>()
   for i, choice in choices {
     account = printed(village, choice, i + 1)
+    handover = handover_after(village, choices[..i], choice)
     told.append(account.passages.map(passage => passage.scene))
     verdict = marginalia.verdict(reader_of(village, choices[..i + 1]))
-    text = "{chapter_blocks(account, finished).join(" ")} {verdict}"
+    text = "{chapter_blocks(account, handover, finished).join(" ")} {verdict}"
     expect leaks(text, told) == [] and spoilers(text, account.chapter) == []
-    chapters.push(account)
+    chapters.push((account, handover))
   }
 
   expect leaks(write(chapters, finished), told) == []

@@ -11,9 +11,13 @@ pub data Paragraph { lead: Text, body: Text, aside: Text }
 
 pub fn Paragraph.text(self) -> Text { "{@lead} {@body} {@aside}".trim() }
 
-pub fn opening(account: Account) -> Text { voices.opening(account.narrator, account.chapter) }
+pub fn opening(account: Account, handover: Handover?) -> Text {
+  words = voices.opening(account.narrator, account.chapter)
+  taken_up = handover else return words
+  "{words} {handover_sentence(account.narrator, taken_up)}"
+}
 
-pub fn handover_sentence(narrator: Person, handover: Handover) -> Text {
+fn handover_sentence(narrator: Person, handover: Handover) -> Text {
   claim result.contains(script.of(handover.scene).gist)
   claim if handover.source is :told_by(teller) { result.contains(teller.first_name) }
 
