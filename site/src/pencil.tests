@@ -135,11 +135,17 @@ test "a narrator who is hiding something looks just like one who knows no more" 
 }
 
 // Jory's fourth opening is as short as any, and in village 6 he tells the scene with the longest
-// gist.
+// gist. In village 18 it has a handover, so it's set closer, and yet it can still fit on two lines.
 test "the pencil keeps clear of the notes and slips in the margin" {
   set_time_limit(120s)
-  marks = each("", "43r", "21.31.51")
-  tab = open_book("bbbfb", 4, village: 6, marks: marks)
+  (village, told, marks) = each(
+    (6, "bbbfb", ""),
+    (6, "bbbfb", "43r"),
+    (6, "bbbfb", "21.31.51"),
+    (18, "bbgf", "42"),
+    (18, "bbgm", ""),
+  )
+  tab = open_book(told, 4, village: village, marks: marks)
   for narrator in [Person.ferryman, :miller] {
     pick(tab, narrator)
     for width in [1400, 1280, 1000, 800, 650, 320] {
