@@ -120,6 +120,7 @@ test "the help opens and closes" {
   tab.click("How it works")
   expect tab.is_visible("An enemy looms") and tab.has_text(css(".help"), "decided at the end")
   expect tab.has_text(css(".help"), "A book may have three marks")
+  expect tab.has_text(css(".help"), "A new narrator’s opening may end with a handover")
   tab.press("escape")
   expect not tab.is_visible("An enemy looms")
 }

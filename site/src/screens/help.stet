@@ -31,6 +31,9 @@ pub view Help(on.close) {
     <p>
       "Each tells up to three things that they’ve seen or been told by then. Until the inquest puts them on oath, their chapters leave out their own guilt and grief, a friend’s guilt, and an enemy’s grief or alibi. They may still gossip."
     </p>
+    <p>
+      "A new narrator’s opening may end with a handover, which takes up something from the chapter before that they know and would tell, but can’t be struck and doesn’t move the reader."
+    </p>
     <div class="legend">
       <Sample slant={:fond} source={:witnessed} caption="A friend glows"/>
       <Sample slant={:harsh} source={:witnessed} caption="An enemy looms"/>
