@@ -57,9 +57,28 @@ pub fn handover_after(village: Village, earlier: [Choice], choice: Choice) -> Ha
   previous = try earlier.last()
   if previous.narrator == choice.narrator { return none }
   account = printed(village, choice, earlier.size + 1)
-  printed(village, previous, earlier.size).passages
-    .filter_map(passage => take_up(passage.scene, village, account))
-    .last()
+  passage = try printed(village, previous, earlier.size).passages
+    .last_where(passage => take_up(passage.scene, village, account) is not none)
+  take_up(passage.scene, village, account)
+}
+
+// A handover leaves no trace of what was struck: it's the same wherever its own chapter and the one
+// before read alike.
+pub proof fn no_trace_of_the_pencil(
+  village: Village,
+  earlier: [Choice],
+  choice: Choice,
+  other_earlier: [Choice],
+  other: Choice,
+) {
+  require 0 < earlier.size < story.chapter_count and other_earlier.size == earlier.size
+
+  spec before = earlier.size
+  claim if printed(village, earlier[before - 1], before)
+        == printed(village, other_earlier[before - 1], before)
+      and printed(village, choice, before + 1) == printed(village, other, before + 1) {
+    handover_after(village, earlier, choice) == handover_after(village, other_earlier, other)
+  }
 }
 
 // Returns none if the scene won't do.

@@ -35,11 +35,7 @@ pub view BluePencil(
     if choice.mark is none { @opened_on = book } else { on.revise(edition.rub_out(book, chapter)) }
   }
 
-  <section
-    class="blue-pencil"
-    class.on-draft={not @is_told}
-    aria-label="Blue pencil"
-  >
+  <section class="blue-pencil" class.on-draft={not @is_told} aria-label="Blue pencil">
     <div role="status">
       <p class="marks-left">
         <Icon name={icons.pencil}/>

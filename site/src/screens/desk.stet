@@ -27,7 +27,8 @@ pub view Desk(village: Village, here: Place, chapter: Chapter) {
   live account = printed(village, @choice, chapter)
   live handover = handover_after(village, here.edition[..chapter - 1], @choice)
 
-  // A handover lengthens the opening, and an answer may be longer than the passage that it replaces.
+  // A handover lengthens the opening, and an answer may be longer than the passage that it
+  // replaces.
   live is_set_closer = @handover is not none or @choice.mark?.about is not none
 
   // On turning back, the reader is shown as they were then, with no word of the later chapters.

@@ -22,7 +22,10 @@ action copy_link() {
 }
 
 pub view WholeBook(village: Village, edition: Edition, reader: Reader) {
-  live chapters = List.filled_by(edition.size, i => (printed(village, edition[i], i + 1), handover_after(village, edition[..i], edition[i])))
+  live chapters = List.filled_by(
+    edition.size,
+    i => (printed(village, edition[i], i + 1), handover_after(village, edition[..i], edition[i])),
+  )
 
   fn download() {
     Files.download(
