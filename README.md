@@ -71,6 +71,16 @@ hand-written sentences mean, and of what the page draws.
 - Only tested: which things a narrator picks, for a draft or an answer, in what order, and that they
   pick none twice.
 
+**A handover takes up only a passage that the chapter before prints.**
+- Proved: only a change of narrator has one. It's on the last printed passage that will do, and there's
+  none only if none will. Its narrator knew of the event by then in the way that it says, and before
+  the inquest it's nothing that they'd hide. The reader has already read of it.
+- Proved: its sentence has the scene's gist, and names the teller of hearsay. It's the same wherever
+  its chapter and the one before read alike in a village, whatever was struck from either.
+- A handover is no part of the chapters that the reader, the drawings and the commissions are given.
+- Only tested: that the open book, the finished edition and the download each end the right opening
+  with it, that the five word it differently, and how closely it's set.
+
 **A struck passage leaves no trace in the reader or the finished text.**
 - Proved: a marked chapter is its draft without the struck passage, and with any answer in its place.
   An unmarked one is its draft. The reader gets just those chapters, and two books whose chapters
@@ -114,8 +124,8 @@ hand-written sentences mean, and of what the page draws.
 | Tests | What they look for |
 |-|-|
 | prose.tests | Hearsay that's put as something seen, or the other way about |
-| spoilers.tests | An opening, a paragraph or a note that speaks of a later chapter, or of blame before the fall |
-| telltales.tests | An opening, or one scene's words, that give another scene away |
+| spoilers.tests | An opening, a handover, a paragraph or a note that speaks of a later chapter, or of blame before the fall |
+| telltales.tests | An opening, a handover's own words, or one scene's words, that give another scene away |
 | script.tests | A second witness's name, a note or gist with a detail that one telling lacks, a note that answers an errand, or a scene that fills the night of the fall |
 | manuscript.tests | Spoilers and telltales in whole books, with their margins |
 
@@ -161,6 +171,9 @@ pencil.tests measures the pencil there.
 - The struck gist is in the margin beside the chapter's heading, or above it on a phone, so that it
   adds no height to the open book. A chapter with an answer is set closer on a wide screen, but a very
   long answer can still run past the window, as a long draft does.
+- A handover goes by what's printed. So if a scene is struck from one chapter while the chapter before
+  still prints it, the handover may take it up, just as if the draft had never had it.
+- The finished edition sets every chapter alike, with or without an answer or a handover.
 - A link lists its marks by chapter, and has no `marks` if there are none. A half-told book's
   bookmark shows its count of marks too.
 - A tab that still runs the release before the pencil can read a new save, but drops its marks when
@@ -171,7 +184,7 @@ pencil.tests measures the pencil there.
 
 | In site/src | What it has |
 |-|-|
-| rules/ | Villages, narration, the pencil, the reader and the commissions, with no vars or views |
+| rules/ | Villages, narration, the pencil, handovers, the reader and the commissions, with no vars or views |
 | words/ | The scenes, the narrators' voices, the margin notes and the review |
 | art/ | The SVG: faces, the valley, the vignettes and the river chart |
 | screens/ | The title page, the open book and the ending |
