@@ -24,8 +24,8 @@ It's written in Stet, whose pages are experimental. It has been tried only in Ch
 - The answer is the most pressing thing about that person that the narrator knows, would tell in that
   chapter, and left out of the unmarked draft. If there's none, they have "nothing more to tell",
   whether they're ignorant or hiding something.
-- The struck gist stays on the open book, and nowhere in the finished one. A mark can be rubbed out,
-  and recasting a chapter rubs out its mark alone.
+- The struck gist stays on the open book. The finished one reads as if the draft had never had that
+  passage. A mark can be rubbed out, and recasting a chapter rubs out its mark alone.
 - `marks=33.41r` in the address cuts passage 3 of chapter 3, and replaces passage 1 of chapter 4 with
   the answer about the reeve. Numbers are the unmarked draft's. Entries are read from the left, and a
   malformed or forbidden one is skipped, but a question with no answer becomes a cut.
@@ -54,64 +54,67 @@ It's written in Stet, whose pages are experimental. It has been tried only in Ch
 
 ## The rules that it keeps
 
-The proofs hold for every village and edition, for calls that return. They're about *passages*: which
-scene is told, how the narrator knows of it, and in what tone. They stop short of what the
-hand-written sentences mean, and of what the page draws.
+The proofs hold for every village and edition, though they don't rule out a crash. They're about
+*passages*: which scene is told, how the narrator knows of it, and in what tone. Two chapters *read
+alike* if they have the same narrator and the same passages.
+
+No proof covers these, so under every rule below they're only tested:
+- what the hand-written sentences mean, in the openings, the scenes, the margin and the review
+- that the page and the download show what the rules worked out, and in the right place
+- reading a book from its address, and storing it in the browser
+- counting a book's marks, and judging whether it earns its commission
 
 **A narrator reports only what they witnessed, or had been told by that chapter.**
-- Proved: every passage, even an answer, is of a real event that has already happened, which the
-  narrator knew by then in the way that the passage says. Every rumor leads back to a witness, and
-  the words that introduce hearsay name its teller.
-- Proved: no chapter is empty, and each draft has three passages unless the narrator has fewer things
-  that they'd tell. A passage is fond or harsh exactly when the narrator loves or resents its actor.
-  Until the inquest, no narrator's chapter or answer has their own guilt or grief, a friend's guilt,
-  or an enemy's grief or alibi. That doesn't cover what they tell a neighbor.
-- Proved: an answer is about the person who was named, and isn't in the unmarked draft. There's none
-  only if that draft has all that the narrator would tell of them.
-- Only tested: which things a narrator picks, for a draft or an answer, in what order, and that they
-  pick none twice.
+- Proved: every passage, even an answer, is of a real event. The narrator had seen it or been told of
+  it by then, just as the passage says. Hearsay names its teller, and leads back to a witness.
+- Proved: no chapter is empty, and a draft has three passages unless the narrator has less to tell.
+  A passage is fond exactly when the narrator loves the person in it, and harsh when they resent them.
+- Proved: until the inquest, no passage has its narrator's own guilt or grief, a friend's guilt, or an
+  enemy's grief or alibi. They may still tell a neighbor, whose chapter may have it.
+- Proved: an answer is about the person who was named, and isn't in the unmarked draft. There's no
+  answer only if that draft has all that the narrator would tell of them.
+- Only tested: which things a narrator picks, in what order, and that they pick none twice.
 
 **A handover takes up only a passage that the chapter before prints.**
-- Proved: only a change of narrator has one. It's on the last printed passage that will do, and there's
-  none only if none will. Its narrator knew of the event by then in the way that it says, and before
-  the inquest it's nothing that they'd hide. The reader has already read of it.
-- Proved: its sentence has the scene's gist, and names the teller of hearsay. It's the same wherever
-  its chapter and the one before read alike in a village, whatever was struck from either.
-- A handover is no part of the chapters that the reader, the drawings and the commissions are given.
-- Only tested: that the open book, the finished edition and the download each end the right opening
-  with it, that the five word it differently, and how closely it's set.
+- Proved: only a new narrator has a handover. It's on the last printed passage that will do, by the
+  rules under "Handovers", and it's missing only if none will. So the reader has already read of it.
+- Proved: its narrator had seen it or been told of it by then, and before the inquest it's nothing that
+  they'd hide. Its sentence has the scene's gist, and names the teller of hearsay.
+- Only tested: that the five word it differently.
 
 **A struck passage leaves no trace in the reader or the finished text.**
+- This means that the book is as if that draft had never had the passage. Another chapter may still
+  tell the same scene. If the chapter before does, the marked chapter's own handover may repeat the
+  struck gist, word for word.
 - Proved: a marked chapter is its draft without the struck passage, and with any answer in its place.
-  An unmarked one is its draft. The reader gets just those chapters, and two books whose chapters
-  read alike get the same notes and opinions, whatever was struck from either.
-- Proved: a mark is made exactly when the rules above allow it, and changes no other chapter.
-  Recasting a chapter or rubbing out its mark leaves the other marks as they were.
-- Only tested: reading marks from an address, that the drawings, the finished edition and its
-  download follow the marks, and that "nothing more to tell" always looks the same.
+  An unmarked one is its draft. What was struck makes no difference to the reader or to a handover,
+  so long as the chapters read alike.
+- Proved: a mark is made exactly when the rules under "The blue pencil" allow it. Making one, rubbing
+  one out or recasting a chapter leaves every other chapter's narrator and mark as they were.
+- Only tested: that "nothing more to tell" always looks the same.
 
 **The reader judges solely from chapters already read.**
-- Proved: the reader makes one note on each passage of each chapter, in order, and knows those scenes
-  and no others. The notes and opinions on an edition's first chapters are those of a reader who
-  never saw the rest. Two villages whose chapters read alike get the same notes and opinions.
-- Only tested: how much each passage moves the reader, that looking at a draft tells them nothing,
-  that their remarks in the finished book have no hindsight, that they blame nobody before the fall,
-  and that the review cites only what was read and agrees with the margin.
+- Proved: the reader reacts once to each printed passage, in order, and knows of no other scene.
+  Later chapters never change how they took an earlier one, or what they thought at its end. Two books
+  whose chapters read alike leave the reader thinking the same, whoever is really to blame in each.
+- Only tested: how much a passage moves the reader, that looking at a draft tells them nothing, and
+  that they blame nobody before the fall.
+- Only tested: the reader's own words. The margin has no hindsight, and the review agrees with it and
+  cites only what was read.
 
 **A revelation is a surprise once, and only if no earlier chapter disclosed it.**
-- Proved: the note on a passage is a surprise exactly when the passage is a revelation that's in no
-  earlier chapter of the edition, and not higher up in its own. So no scene surprises twice.
-- Only tested: that the page puts "Surprise!" beside that passage, and that no other scene's words
-  have let the secret out.
+- Proved: a passage is a surprise exactly when it's a revelation that the book hasn't printed before.
+  So no scene surprises twice.
+- Only tested: that no other scene's words have let the secret out.
 
 **Until a book is finished, its ticks say nothing of the culprit that its chapters haven't printed.**
-- Proved: in two villages whose chapters so far read alike, a term gets the same tick, whoever is to
-  blame in each. "Blames the culprit" and "guesses wrong after chapter 5" are undecided until all six
+- Proved: if an unfinished book's narrators and marks give chapters that read alike in two villages, a
+  term gets the same tick in both, whoever is really to blame in each.
+- Proved: "blames the culprit" and "guesses wrong after chapter 5" are undecided until all six
   chapters have narrators, and no other term ever is. A term such as "blames Maren" is unmet until
   five do.
-- Only tested: what else it takes to meet each term, and the marks and words that the page shows.
-- Hints aren't covered, since the player asks for them, and nor are the slips of drafts and answers.
-  Nor is the wording of A Convenient Villain, which names someone innocent.
+- The rule covers only the ticks. A hint, or the slip of a draft or an answer, can give the player a
+  clue. So does A Convenient Villain, which names someone innocent.
 
 **The events never change.**
 - The compiler sees to it that no other module writes to a village.
@@ -134,19 +137,19 @@ sentences change, or a scene's prop, or what the reader says of a thousand sampl
 to read them for before you record the new fingerprint.
 
 **Once a winning book is saved, the title page always has one for that commission.**
-- Proved: a winning book that's saved becomes its commission's one listed edition, unless a winner
-  with fewer marks is listed, and then it comes second. No book that loses changes which winner comes
-  first, even in an old save. The last finished book is listed too, and none twice.
-- Proved: the record of a commission holds the book that was just saved, a half-told book never
-  displaces a finished one, a finished book displaces no half-told one but its own, and what's earned
-  stays earned.
-- Only tested: storing that record and its books' marks, that opening a link saves nothing, and the
-  links and their words.
+- Proved: a new winner becomes its commission's only listed book, unless a winner with fewer marks is
+  listed, and then it comes second. A book that loses never displaces the first winner, even in an old
+  save. The last finished book is listed too, and no book is listed twice.
+- Proved: the book that was just changed is kept, as the last one finished or half told. A half-told
+  book never displaces a finished one, and finishing a book removes no bookmark but its own. What's
+  earned stays earned.
+- Only tested: that opening a link saves nothing.
+- The rule doesn't hold against a tab that still runs the release before the pencil. When that saves,
+  every saved book loses its marks, and one that won by them no longer wins.
 
-The commissions, the counts of winning editions, the hints, the slips, and all that the page draws
-are only tested. printing.tests reads back the prose and the drawing of every draft of two villages.
-banks.tests measures the river chart in Chromium, where each face has a lane to itself, and
-pencil.tests measures the pencil there.
+The counts of winning editions, the hints and the slips are only tested. printing.tests reads back the
+prose and the drawing of every draft of two villages. In Chromium, banks.tests checks that each face on
+the river chart has a lane to itself, and pencil.tests and handovers.tests measure the open book.
 
 ## Choices that the brief left open
 
