@@ -1,5 +1,7 @@
-import test_tabs { BrowserTab, css, wait }
+import random
+import test_tabs { BrowserTab, css, open_tab, wait }
 import ./playing { open_book, pick }
+import ./rules/story { Person }
 
 with test_tabs
 
@@ -37,6 +39,10 @@ test "a hint stays while it's being followed, and goes once the book changes or 
   expect hints(tab) == []
   tab.click("Ask for a hint")
   expect hints(tab) == [recast_the_rain]
+  tab.forward()
+  expect hints(tab) == []
+  tab.click("Ask for a hint")
+  expect hints(tab) == [earned]
   tab.click("Whose Side of the Bridge")
   expect hints(tab) == []
 }
@@ -51,4 +57,77 @@ test "a hint lasts eight seconds, and its only button dismisses it" {
   tab.click("Ask for a hint")
   tab.click("Dismiss")
   expect hints(tab) == []
+}
+
+// Whatever a player can do next. A move that the screen doesn't offer does nothing.
+type Move = pause | turn | look | recast | pencil | back | forward | leave_or_enter
+
+// How many steps Back and Forward can each take.
+data History { behind: Int = 0, ahead: Int = 0 }
+
+fn click_if_offered(tab: BrowserTab, selector: Str) {
+  if tab.count(css(selector)) == 1 { tab.click(css(selector)) }
+}
+
+// `which` chooses among the pages, the witnesses or the commissions.
+fn make(tab: BrowserTab, edit history: History, move: Move, which: Int) {
+  address = tab.address()
+  if move is :look | :recast and tab.count(css(".witnesses")) == 1 {
+    pick(tab, Person.all[which % 5])
+  }
+
+  match move {
+    :pause => wait(5s)
+    :turn => click_if_offered(tab, "header nav a:nth-child({which % 7 + 1}):not([aria-current])")
+    :look => {}
+    :recast => click_if_offered(tab, ".give:enabled")
+    :pencil => {
+      click_if_offered(tab, ".blue-pencil button:enabled")
+      click_if_offered(tab, ".cut")
+    }
+    :back => if history.behind > 0 { tab.back() }
+    :forward => if history.ahead > 0 { tab.forward() }
+    :leave_or_enter => click_if_offered(tab, "h1 a, .commissions li:nth-child({which % 6 + 1}) a")
+  }
+
+  if tab.address() == address { return }
+  history = match move {
+    :back => History { behind: history.behind - 1, ahead: history.ahead + 1 }
+    :forward => History { behind: history.behind + 1, ahead: history.ahead - 1 }
+    else => History { behind: history.behind + 1 }
+  }
+}
+
+// The address has the village, the commission, the narrators and the marks, and then the page.
+fn book_in(tab: BrowserTab) -> Text { tab.address().cut_text("&page=").0 }
+
+// What someone who had just opened this address would be told.
+fn fresh_hint(address: Str) -> Text {
+  stranger = open_tab(address, browser: "stranger")
+  stranger.click("Ask for a hint")
+  hint = hints(stranger)[0]
+  stranger.close()
+  hint
+}
+
+test "the only hint is the last one asked for, for eight seconds or until the book changes" {
+  set_time_limit(120s)
+  var rng = random.new(each(0..4))
+  tab = open_book("bbbbrb", 4, marks: "22.43")
+  var history = History {}, shown = List<Text>(), age = 0s
+  for _ in 0..40 {
+    if rng.below(2) == 0 and tab.count(css(".brief")) == 1 {
+      tab.click("Ask for a hint")
+      shown = [fresh_hint(tab.address())]
+      age = 0s
+      expect hints(tab) == shown
+    }
+
+    book = book_in(tab)
+    move = Move.all[rng.below(Move.all.size)]
+    make(tab, edit history, move, rng.below(210))
+    if move == :pause { age += 5s }
+    if book_in(tab) != book or age >= 8s { shown = [] }
+    expect hints(tab) == shown
+  }
 }
