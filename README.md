@@ -52,6 +52,15 @@ It's written in Stet, whose pages are experimental. It has been tried only in Ch
 - On a wide screen, the open book sets a chapter with a handover as closely as one with an answer. It
   may still scroll.
 
+## On the screen
+
+These are only tested.
+
+- A hint that's on the screen is about the book that's on the screen. There's one at most, and asking
+  again replaces it. It goes when a narrator or a mark changes, by Back or Forward too, or the book is
+  left. Otherwise it stays for eight seconds, or while the pointer is on it, whichever chapter or
+  draft is open. hints.tests checks it after each of many random moves.
+
 ## The rules that it keeps
 
 The proofs hold for every village and edition, though they don't rule out a crash. They're about

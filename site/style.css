@@ -47,6 +47,9 @@ main {
 /* The usual corner is where the buttons for telling a chapter are. */
 .toasts { --toasts-inset: 6rem 1.5rem auto auto }
 
+/* A hint has a blank button only so that it can be taken down early. */
+.toast button:empty { display: none }
+
 .eyebrow {
   margin: 0;
   color: var(--faded);

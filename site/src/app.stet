@@ -32,10 +32,21 @@ live reader = edition.reader_of(@history, @here.edition)
 // This takes about a third of a second, so only the title page and a hint ask for it.
 live editions = Survey(@history)
 
-fn show_hint(commission: Commission) {
+// Only a toast with a button goes when its caller is stopped. So a hint has a blank one, which
+// style.css hides.
+action show_hint(commission: Commission) {
+  restart if running
+
   book = @here.edition
   survey = if edition.mark_count(book) == 0 { @editions } else { Survey(@history, marked_as: book) }
-  toasts.show(briefs.hint(commission, book, survey), duration: 8s)
+  _ = await toasts.show_with_button(briefs.hint(commission, book, survey), "", duration: 8s)
+}
+
+// A hint is about the whole book, whichever page is open.
+task withdraw_hint {
+  restart on @number, @here.commission, @here.edition
+
+  show_hint.stop()
 }
 
 view Page() {
