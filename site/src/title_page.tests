@@ -24,6 +24,44 @@ test "a commission that no edition earns can't be taken" {
   expect tab.is_visible("No unmarked edition of this village earns it")
 }
 
+test "a bookmark opens its book, even if no unmarked edition earns the commission" {
+  set_time_limit(120s)
+  card = css(".offer", showing: "Nothing but the Truth")
+  tab = open_tab("/?village=3")
+  expect tab.attribute(card, "href") is none
+  tab.visit("/?village=3&commission=truth&told=bbbm&page=4")
+  cut(tab, 1)
+  tab.click("Whose Side of the Bridge")
+  for _ in 0..2 {
+    for by_keyboard in [false, true] {
+      expect tab.has_text(card, "At chapter 5, 1 mark")
+      expect tab.has_text(card, "No unmarked edition of this village earns it")
+      if by_keyboard { tab.press_in(card, "enter") } else { tab.click(card) }
+      expect tab.address() == "/?village=3&commission=truth&told=bbbm&marks=41&page=5"
+      tab.back()
+    }
+
+    tab.reload()
+  }
+
+  // Once the book is finished, the card closes again.
+  tab.click(card)
+  tab.click("The Arch")
+  pick(tab, :reeve)
+  tab.click("Let Aldous tell it instead")
+  tab.click("The Fall")
+  tell(tab, :builder)
+  tab.click("Next chapter")
+  tell(tab, :miller)
+  tab.click("Read the review")
+  expect tab.texts(css(".stamp")) == ["Earned 1 mark"]
+  tab.click("Whose Side of the Bridge")
+  expect tab.has_text(card, "✓ Earned") and tab.count(css(".bookmark")) == 0
+  expect tab.attribute(card, "href") is none
+  tab.click("Nothing but the Truth, earned, 1 mark")
+  expect tab.address() == "/?village=3&commission=truth&told=bbrmbm&marks=41&page=7"
+}
+
 test "the road ends at the last village" {
   tab = open_tab("/?village=9999")
   expect tab.count(css(".previous")) == 1 and tab.count(css(".next")) == 0
