@@ -1,7 +1,10 @@
+import random
 import test_tabs { BrowserTab, css, open_tab }
+import ./place { Place }
 import ./playing { cut, open_book, pick, tell }
 import ./rules/commission { Commission }
 import ./rules/story { Person }
+import ./words/briefs
 
 with test_tabs
 
@@ -60,6 +63,48 @@ test "a bookmark opens its book, even if no unmarked edition earns the commissio
   expect tab.attribute(card, "href") is none
   tab.click("Nothing but the Truth, earned, 1 mark")
   expect tab.address() == "/?village=3&commission=truth&told=bbrmbm&marks=41&page=7"
+}
+
+// A book of this many chapters, by any narrators and with any marks.
+fn any_book(edit rng: random.Rng, village: Int, commission: Commission, chapters: Int) -> Place {
+  var told = "", marks = ""
+  for chapter in 1..=chapters {
+    told.add(Person.all[rng.below(5)].name.first_bytes(1))
+    if rng.below(3) == 0 { marks.add("{chapter}{rng.below(3) + 1}.") }
+  }
+
+  Place.parse("{village}", commission.name, told, "", marks: marks)
+}
+
+fn saved_as(field: Str, book: Place) -> Text {
+  narrators = book.edition.map(choice => "\"{choice.narrator.name}\"").join(",")
+  "\"{field}\":[{narrators}],\"{field}_marks\":\"{place.write_marks(book.edition)}\""
+}
+
+test "every saved book on the title page opens from it, whether or not its commission is offered" {
+  set_time_limit(120s)
+  (village, closed) = each((3, Commission.truth), (6, Commission.mercy))
+  var rng = random.new(village)
+  tab = open_tab("/?village={village}")
+  for commission in Commission.all {
+    card = css(".offer", showing: briefs.title(commission))
+    for chapters in 0..story.chapter_count {
+      half_told = any_book(edit rng, village, commission, chapters)
+      finished = any_book(edit rng, village, commission, story.chapter_count)
+      saved = "{saved_as("unfinished", half_told)},{saved_as("finished", finished)}"
+      tab.store(
+        :local,
+        "shelf",
+        `{"books":{"` + "{village}/{commission.name}" + `":{` + saved + "}}}",
+      )
+
+      expect tab.count(css(".bookmark")) == min(chapters, 1)
+      expect tab.has_text(card, "No unmarked edition") == (commission == closed)
+      opens = chapters > 0 or commission != closed
+      expect tab.attribute(card, "href") == if opens { some("{half_told.href()}") } else { none }
+      expect tab.attribute(css(".finished a"), "href") == "{finished.href()}"
+    }
+  }
 }
 
 test "the road ends at the last village" {
