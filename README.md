@@ -60,6 +60,8 @@ These are only tested.
   again replaces it. It goes when a narrator or a mark changes, by Back or Forward too, or the book is
   left. Otherwise it stays for eight seconds, or while the pointer is on it, whichever chapter or
   draft is open. hints.tests checks it after each of many random moves.
+- Every saved book that the title page shows can be opened from it. So a card that no unmarked edition
+  earns still says so, but is open for as long as it has a bookmark.
 
 ## The rules that it keeps
 
@@ -174,7 +176,7 @@ the river chart has a lane to itself, and pencil.tests and handovers.tests measu
 - The ticks follow the whole edition, whichever page is open. The reader never sees them.
 - An alibi explains an errand without retelling it, since its narrator may not know of the errand.
 - The page reads all 15,625 unmarked editions of a village, which takes about a third of a second, and
-  doesn't offer a commission that none of them earns.
+  doesn't offer a new book for a commission that none of them earns.
 - The edition is kept in the address. For each commission of each village, the browser's storage has
   whether it was earned, the last book left half told, the last one finished and the last one that
   earned it with the fewest marks. So a newer book replaces the older, and Back doesn't undo that.

@@ -59,6 +59,7 @@ pub view TitlePage(village: Village, survey: Survey) {
 
 view Offer(village: Village, commission: Commission, ways: Int) {
   live progress = shelf.progress(village, commission)
+  live has_bookmark = not @progress.unfinished.is_empty()
   live start = Place {
     number: village.number,
     commission,
@@ -66,7 +67,7 @@ view Offer(village: Village, commission: Commission, ways: Int) {
     page: @progress.unfinished.size + 1,
   }
 
-  <a class="offer" href={if ways > 0 { @start.href() }}>
+  <a class="offer" href={if ways > 0 or @has_bookmark { @start.href() }}>
     <h3>{briefs.title(commission)}</h3>
     <p>{briefs.pitch(commission)}</p>
     <small class="odds">
@@ -78,7 +79,7 @@ view Offer(village: Village, commission: Commission, ways: Int) {
       }
     </small>
     <span class="marks">
-      if @start.page > 1 {
+      if @has_bookmark {
         <b class="bookmark">"At chapter {@start.page}{and_marks(@start.edition)}"</b>
       }
       if @progress.is_earned { <b class="seal">"✓ Earned"</b> }
