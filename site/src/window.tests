@@ -1,0 +1,31 @@
+// What stays in view in a small window, where the faces and the foot of the page lie over the book.
+import test_tabs { BoundingBox, BrowserTab, css }
+import ./playing { open_book, pick }
+import ./rules/story { Person }
+
+with test_tabs
+
+// Layout is in fractions of a pixel, and scrolling is in whole ones.
+fn is_on_screen(box: BoundingBox, width: Int, height: Int) -> Bool {
+  box.x >= 0.0
+    and box.x + box.width <= F64(width)
+    and box.y > -1.0
+    and box.y + box.height < F64(height + 1)
+}
+
+fn expect_foot_on_screen(tab: BrowserTab, width: Int, height: Int) {
+  expect not tab.overflows_horizontally(css("html, footer, footer button"))
+  buttons = tab.bounding_boxes(css("footer button"))
+  expect buttons.size == 2 and not buttons[0].overlaps(buttons[1])
+  for button in buttons { expect is_on_screen(button, width, height) }
+}
+
+test "on a small phone, both buttons at the foot are on the screen for all thirty drafts" {
+  set_time_limit(120s)
+  tab = open_book("bbbbrb", each(1..=6))
+  tab.resize(320, 568)
+  for narrator in Person.all {
+    pick(tab, narrator)
+    expect_foot_on_screen(tab, 320, 568)
+  }
+}
