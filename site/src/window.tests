@@ -1,6 +1,7 @@
 // What stays in view in a small window, where the faces and the foot of the page lie over the book.
 import test_tabs { BoundingBox, BrowserTab, css }
 import ./playing { open_book, pick }
+import ./rules/commission { Commission }
 import ./rules/story { Person }
 
 with test_tabs
@@ -27,5 +28,28 @@ test "on a small phone, both buttons at the foot are on the screen for all thirt
   for narrator in Person.all {
     pick(tab, narrator)
     expect_foot_on_screen(tab, 320, 568)
+  }
+}
+
+// Phones upright and on their sides, and each side of the widths at which the layout changes.
+const windows = [
+  (320, 480), (320, 568), (360, 640), (390, 844), (568, 320), (640, 576), (641, 576), (844, 390),
+  (992, 576), (993, 576), (1280, 800),
+]
+
+// A commission's terms push the book down. Aldous has the longest name, and the books are such that
+// he may tell the chapter, tell it instead, and have told it.
+test "in any window, both buttons at the foot are on the screen, whatever they say" {
+  set_time_limit(120s)
+  commission = each(Commission.all)
+  tab = open_book("", 1)
+  for told in ["bbbbr", "bbbbrb", "bbbbrr"] {
+    tab.visit("/?commission={commission.name}&told={told}&page=6")
+    pick(tab, :reeve)
+    for (width, height) in windows {
+      tab.resize(width, height)
+      tab.scroll_by(css("footer"), 0.0, -9999.0)
+      expect_foot_on_screen(tab, width, height)
+    }
   }
 }
