@@ -62,6 +62,9 @@ These are only tested.
   draft is open. hints.tests checks it after each of many random moves.
 - Every saved book that the title page shows can be opened from it. So a card that no unmarked edition
   earns still says so, but is open for as long as it has a bookmark.
+- From 320 wide up, the page doesn't scroll sideways, and both buttons at the foot are wholly on the
+  screen, whoever is picked. On a short screen the foot lies over the picture, or even the faces, until
+  the page is scrolled. window.tests measures it.
 
 ## The rules that it keeps
 

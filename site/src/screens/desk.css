@@ -16,7 +16,7 @@
 }
 
 @media (max-width: 62rem) {
-  .right-page { grid-area: auto }
-  .left-page { display: contents }
+  /* The faces and the foot each stay in view only within their parent, so that's the whole book. */
+  .left-page, .right-page { display: contents }
   .left-page :global(.plate), .mind { padding-inline: 0.75rem }
 }
