@@ -53,3 +53,39 @@ test "in any window, both buttons at the foot are on the screen, whatever they s
     }
   }
 }
+
+// Goes round the page by Tab and back by Shift+Tab, expecting each button and link to be in view
+// while it has the focus. Gives their names.
+// focus.
+fn tab_through(tab: BrowserTab, width: Int, height: Int) -> List<Text> {
+  focused = css("a:focus, button:focus")
+  stops = tab.count(css("a[href], button:enabled:not([tabindex='-1']), [tabindex='0']"))
+  var reached = List<Text>()
+  for key in ["tab", "shift+tab"] {
+    for _ in 0..=stops {
+      tab.press(key)
+      if tab.count(focused) == 0 { continue }
+      reached.push(tab.name_of(focused))
+      box = tab.bounding_box(focused)
+      expect is_on_screen(box, width, height)
+
+      // In a shorter window the faces scroll with the book, and pass under the foot.
+      bars = if height >= 576 { "footer, .witnesses" } else { "footer" }
+      other_bars = css(":is({bars}):not(:focus-within)")
+      if tab.count(other_bars) == 0 { continue }
+      for bar in tab.bounding_boxes(other_bars) { expect not box.overlaps(bar) }
+    }
+  }
+
+  reached
+}
+
+test "in a narrow window, the pencil's button is in view when Tab reaches it" {
+  set_time_limit(120s)
+  (width, height) = each((390, 844), (600, 700))
+  (told, chapter, marks, button) =
+    each(("bbb", 3, "", "Use the blue pencil"), ("bbbbrb", 4, "43", "Rub out the mark"))
+  tab = open_book(told, chapter, marks: marks)
+  tab.resize(width, height)
+  expect tab_through(tab, width, height).count(name => name == button) >= 2
+}
