@@ -89,3 +89,20 @@ test "in a narrow window, the pencil's button is in view when Tab reaches it" {
   tab.resize(width, height)
   expect tab_through(tab, width, height).count(name => name == button) >= 2
 }
+
+test "in any window, each button and link of each screen is in view while it has the focus" {
+  set_time_limit(120s)
+  (width, height) = each(windows)
+  tab = open_book("", 1)
+  tab.resize(width, height)
+  for address in [
+    "/?commission=twist&told=bb&page=3",
+    "/?commission=mercy&told=bbbbrb&page=6",
+    "/?commission=twist&told=bbbbrb&marks=41r&page=4",
+    "/?commission=twist&told=bbbbrb&page=7",
+    "/?village=3",
+  ] {
+    tab.visit(address)
+    expect tab_through(tab, width, height).size >= 10
+  }
+}
