@@ -64,7 +64,9 @@ These are only tested.
   earns still says so, but is open for as long as it has a bookmark.
 - From 320 wide up, the page doesn't scroll sideways, and both buttons at the foot are wholly on the
   screen, whoever is picked. On a short screen the foot lies over the picture, or even the faces, until
-  the page is scrolled. window.tests measures it.
+  the page is scrolled.
+- A button or link that's reached by Tab or Shift+Tab is wholly in view, clear of the faces and of the
+  foot. window.tests measures this rule and the one before, in eleven sizes of window.
 
 ## The rules that it keeps
 

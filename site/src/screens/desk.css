@@ -10,6 +10,14 @@
   background: var(--margin-rule);
 }
 
+/* The foot, and in one column the faces, lie over the book, so the focus scrolls clear of them. A
+   scroll-padding on the page would also scroll it whenever the foot's own buttons took the focus. */
+.left-page :global(button), .draft :global(:is(a, button)) { scroll-margin-bottom: 11rem }
+
+@media (max-width: 62rem) and (min-height: 36rem) {
+  .draft :global(:is(a, button)) { scroll-margin-top: 11rem }
+}
+
 @media (width > 74rem) {
   .set-closer :global(.chapter :is(.opening, .passage)) { line-height: 1.34 }
   .set-closer :global(.chapter .passage) { padding-bottom: 0.55rem }
