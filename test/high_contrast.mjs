@@ -33,7 +33,7 @@ async function contrasts(selector, png, pixelRatio) {
     const range = new Range()
     range.selectNode(texts.currentNode)
     const box = range.getBoundingClientRect()
-    if (words && box.width > 0 && texts.currentNode.parentElement.closest(selector)) {
+    if (words && box.width > 0 && texts.currentNode.parentElement.matches(selector)) {
       found.push({ words, contrast: contrastIn(box) })
     }
   }
@@ -75,7 +75,19 @@ await withTab(process.env.SITE, async tab => {
       [7, "Maren 8 ← blamed Aldous 4 Bess 0 Jory 2 Nell 0"],
     ]) {
       await tab.visit(`/?village=1&commission=mercy&told=bbbmrb&page=${page}`)
-      assert.equal(await check(`page ${page}'s chart`, 1280, ".banks :is(.name, .suspicion)"), suspicion)
+      assert.equal(await check(`page ${page}'s chart`, 1280, ".name, .suspicion, .accusation"), suspicion)
+    }
+
+    // Only what can't be used may be faint.
+    const inUse = "main :not(:disabled, :disabled *, a:not([href]), a:not([href]) *)"
+    for (const [screen, address] of [
+      ["the title page", "/?village=3"],
+      ["a draft", "/?commission=twist&told=ffg&page=4"],
+      ["a marked chapter", "/?commission=mercy&told=bbbbrb&marks=43&page=4"],
+      ["the review", "/?village=7&commission=twist&told=gmrfbb&page=7"],
+    ]) {
+      await tab.visit(address)
+      for (const width of [1280, 320]) await check(screen, width, inUse)
     }
   }
 
