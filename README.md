@@ -14,6 +14,7 @@ It's written in Stet, whose pages are experimental. It has been tried only in Ch
     stet run --watch    # serves it at http://127.0.0.1:8080, with Node 22.15 or later
     stet prove          # proves the claims
     stet test           # runs the tests, a few of which need Chromium
+    stet test --scripts # also measures the built site in high-contrast themes
     stet release        # writes the site to site/dist
 
 ## The blue pencil
@@ -67,6 +68,9 @@ These are only tested.
   the page is scrolled.
 - A button or link that's reached by Tab or Shift+Tab is wholly in view, clear of the faces and of the
   foot. window.tests measures this rule and the one before, in eleven sizes of window.
+- In a dark or a light high-contrast theme, the river chart's words and numbers have a contrast of at
+  least 4.5 to 1. test/high_contrast.mjs measures them in Chromium's own two themes, along with the
+  other words of the title page, the open book and the review.
 
 ## The rules that it keeps
 

@@ -16,6 +16,11 @@
   .name { font-size: 17px }
 }
 
+/* A high-contrast theme replaces the paper but not an SVG's inks. A sympathy has its own backing. */
+@media (forced-colors: active) {
+  .headings, .name, .suspicion, .accusation { fill: CanvasText }
+}
+
 @media (prefers-reduced-motion: no-preference) {
   .walker, .suspicion, .bar { transition: translate 0.9s ease-in-out, width 0.9s ease-in-out }
 }

@@ -37,6 +37,11 @@ nav a[href]:hover, nav a[aria-current] { background: #ffffff24 }
   border-radius: 50%;
 }
 
+/* A high-contrast theme replaces the dark cloth, but leaves the open page's link its own color. */
+@media (forced-colors: active) {
+  nav a[aria-current] { color: CanvasText }
+}
+
 @media (max-width: 76rem) {
   nav a:not([aria-current]) .title { display: none }
 }
