@@ -15,7 +15,7 @@ footer {
 .verdict { margin: 0; color: var(--pencil); font-size: 1.1rem; font-style: italic; line-height: 1.2 }
 .buttons { display: flex; flex: 0 1 20.5rem; gap: 0.5rem; margin-left: auto }
 button { min-height: 2.6rem }
-.give { flex: 1; line-height: 1.1; white-space: normal }
+.give { flex: 1; white-space: normal }
 
 @media (max-width: 40rem) {
   footer { --face-size: 2.6rem; padding-inline: 0.75rem }
