@@ -134,7 +134,8 @@ No proof covers these, so under every rule below they're only tested:
   chapters have narrators, and no other term ever is. A term such as "blames Maren" is unmet until
   five do.
 - The rule covers only the ticks. A hint, or the slip of a draft or an answer, can give the player a
-  clue. So does A Convenient Villain, which names someone innocent.
+  clue. So does A Convenient Villain, which names someone innocent. So can the title page's counts of
+  winning editions: Forgive the Builder tends to be easiest where Maren is the culprit.
 
 **The events never change.**
 - The compiler sees to it that no other module writes to a village.

@@ -1,5 +1,8 @@
 # Reviews
 
+The five bugs in the two reviews of 2027-01-08 are fixed. The owner has settled their five questions,
+and each thing stays as it is.
+
 ## 2027-01-08, at ca6981f
 
 Two small bugs, and none in the rules for narrators, handovers, the reader or surprises.
