@@ -67,7 +67,8 @@ These are only tested.
   screen, whoever is picked. On a short screen the foot lies over the picture, or even the faces, until
   the page is scrolled.
 - A button or link that's reached by Tab or Shift+Tab is wholly in view, clear of the faces and of the
-  foot. window.tests measures this rule and the one before, in eleven sizes of window.
+  foot. On a phone, though, a hint lies over "Ask for a hint" and "How it works" until it goes.
+  window.tests measures this rule and the one before, in eleven sizes of window.
 - In a dark or a light high-contrast theme, the river chart's words and numbers have a contrast of at
   least 4.5 to 1. test/high_contrast.mjs measures them in Chromium's own two themes, along with the
   other words of the title page, the open book and the review.
