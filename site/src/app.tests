@@ -1,5 +1,5 @@
 import test_tabs { css, open_tab }
-import ./playing { open_book, pick, tell }
+import ./playing { open_book, pick, recast, tell }
 
 with test_tabs
 
@@ -59,8 +59,7 @@ test "recasting an earlier chapter keeps the later ones, and can spoil their sur
 
   // In her third chapter, Maren already tells why Bess runs the wheel at night.
   tab.click("The Arch")
-  pick(tab, :builder)
-  tab.click("Let Maren tell it instead")
+  recast(tab, :builder)
   tab.click("Next chapter")
   expect tab.is_disabled("Maren has told it")
   expect tab.count(css(".surprise")) == 1
@@ -85,8 +84,7 @@ test "a reload keeps the book, and Back takes a chapter back" {
 
 test "Back undoes a recast, and shows the chapter that was there before" {
   tab = open_book("g", 1)
-  pick(tab, :reeve)
-  tab.click("Let Aldous tell it instead")
+  recast(tab, :reeve)
   tab.back()
   expect tab.is_disabled("Nell has told it")
 }

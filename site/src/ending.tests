@@ -1,5 +1,5 @@
-import test_tabs { BrowserTab, css, open_tab }
-import ./playing { open_book, tell }
+import test_tabs { css, open_tab }
+import ./playing { chronicle_column, download, follow_copied_link, open_book, tell }
 import ./rules/story { Person }
 import ./rules/village { Village }
 import ./words/script
@@ -54,8 +54,7 @@ test "the finished edition has every chapter as it was told, on the page and in 
   expect tab.count(css(".passage")) == 17 and tab.count(css(".vignette")) == 17
   expect tab.count(css(".surprise")) == 5
 
-  tab.click("Download the text")
-  [file] = tab.downloads() else panic("one file is downloaded")
+  file = download(tab)
   expect file.name == "Alderford.txt"
   for shown in tab.texts(css(".opening, .passage, .remark, .judgment")) {
     expect file.body.contains(shown)
@@ -71,10 +70,16 @@ test "the finished edition has every chapter as it was told, on the page and in 
 
 test "a copied link opens the same edition for someone else" {
   tab = open_book("bbfbbf", 7)
-  tab.click("Copy a link to it")
-  (_, some(query)) = (tab.copied() else "").cut('?') else panic("the link has a query")
-  friend = open_tab("/?{query}", browser: "friend")
+  friend = follow_copied_link(tab)
   expect friend.texts(css(".passage")) == tab.texts(css(".passage"))
+}
+
+test "a copied link opens the marked book for someone else" {
+  tab = open_book("bbbbrb", 7, marks: "33.41r")
+  friend = follow_copied_link(tab)
+  expect friend.texts(css(".passage")) == tab.texts(css(".passage"))
+  friend.click("Revise this edition")
+  expect friend.address().ends_with("told=bbbbrb&marks=33.41r&page=1")
 }
 
 test "the truth is kept back until it's asked for, and says what the reader missed" {
@@ -109,12 +114,8 @@ test "a link opens the village that it names, whoever tells it and for whatever 
   tab = open_book(told, 7, commission: commission, village: number)
   tab.click("What really happened (spoilers)")
   events = Village(number).events
-  expect column(tab, 1) == events.map(event => "{event.chapter}")
-  expect column(tab, 2) == events.map(event => "{script.of(event.scene).gist}")
-  expect column(tab, 3)
+  expect chronicle_column(tab, 1) == events.map(event => "{event.chapter}")
+  expect chronicle_column(tab, 2) == events.map(event => "{script.of(event.scene).gist}")
+  expect chronicle_column(tab, 3)
     == events.map(event => event.witnesses.map(person => "{person.first_name}").join(", "))
-}
-
-fn column(tab: BrowserTab, number: Int) -> List<Text> {
-  tab.texts(css("tbody td:nth-child({number}) > span"))
 }

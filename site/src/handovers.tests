@@ -1,6 +1,6 @@
 // The handovers as the page prints them. The rule itself is tested in rules/handover.tests.
 import test_tabs { BrowserTab, css }
-import ./playing { cut, open_book, pick }
+import ./playing { cut, download, open_book, pick, recast }
 import ./rules/story { Chapter, Person }
 import ./words/voices
 
@@ -53,13 +53,11 @@ test "a handover follows the recasting of its own chapter, and of the one before
   tab = open_book("fg", 2)
   expect handover(tab, :girl, 2)
     == "I already knew the bit where Maren laughs at the old flood mark."
-  pick(tab, :builder)
-  tab.click("Let Maren tell it instead")
+  recast(tab, :builder)
   expect handover(tab, :builder, 2)
     == "I carry one entry forward: Jory fetches the midwife through the fog."
   tab.click("The First Stone")
-  pick(tab, :builder)
-  tab.click("Let Maren tell it instead")
+  recast(tab, :builder)
   tab.click("Next chapter")
   expect handover(tab, :builder, 2) == ""
 }
@@ -74,8 +72,7 @@ test "a handover follows the marks in the chapter before, on the open book and i
   tab = open_book("ggmmmm", 7, marks: marks)
   opening = "{voices.opening(:miller, 3)} {sentence}"
   expect tab.texts(css(".opening"))[2] == opening
-  tab.click("Download the text")
-  expect tab.downloads()[0].body.contains("\n{opening}\n")
+  expect download(tab).body.contains("\n{opening}\n")
 }
 
 test "a handover follows its own chapter's mark, which another draft doesn't have" {
@@ -87,9 +84,9 @@ test "a handover follows its own chapter's mark, which another draft doesn't hav
   expect handover(tab, :girl, 2)
     == "I already knew the bit where Maren laughs at the old flood mark."
 
-  recast = open_book("fb", 2, marks: "21")
-  pick(recast, :girl)
-  expect handover(recast, :girl, 2) == handover(tab, :girl, 2)
+  other = open_book("fb", 2, marks: "21")
+  pick(other, :girl)
+  expect handover(other, :girl, 2) == handover(tab, :girl, 2)
 }
 
 test "if no passage will do, the opening stays as it is" {
@@ -104,8 +101,7 @@ test "the finished edition and its download have the same two handovers, and the
   )
   openings.push("{voices.opening(:miller, 6)} And yes, Aldous closes his shutters.")
   expect tab.texts(css(".opening")) == openings
-  tab.click("Download the text")
-  [file] = tab.downloads() else panic("one file is downloaded")
+  file = download(tab)
   for opening in openings { expect file.body.contains("\n{opening}\n") }
 
   expect tab.texts(css(".stars")) == ["★★★★☆"] and tab.count(css(".surprise")) == 5

@@ -1,6 +1,6 @@
 import random
 import test_tabs { BrowserTab, css, open_tab, wait }
-import ./playing { open_book, pick }
+import ./playing { open_book, pick, recast }
 import ./rules/story { Person }
 
 with test_tabs
@@ -31,7 +31,7 @@ test "a hint stays while it's being followed, and goes once the book changes or 
   tab.click("The Rain")
   pick(tab, :reeve)
   expect hints(tab) == [recast_the_rain]
-  tab.click("Let Aldous tell it instead")
+  recast(tab, :reeve)
   expect hints(tab) == []
   tab.click("Ask for a hint")
   expect hints(tab) == [earned]

@@ -1,14 +1,14 @@
 // What the page makes of a book whose marks are already in its address.
 import test_tabs { BrowserTab, css }
-import ./playing { open_book }
+import ./playing { chronicle_column, download, open_book }
 
 with test_tabs
 
 // What "Your reader heard" says of the event with this gist.
 fn heard(tab: BrowserTab, gist: Str) -> Text {
   tab.click("What really happened (spoilers)")
-  row = tab.texts(css("tbody td:nth-child(2) > span")).find(gist) else panic("it happened")
-  tab.texts(css("tbody td:nth-child(5) > span"))[row]
+  row = chronicle_column(tab, 2).find(gist) else panic("it happened")
+  chronicle_column(tab, 5)[row]
 }
 
 test "unmarked, the book surprises seven times and blames Jory" {
@@ -29,8 +29,7 @@ test "a cut passage leaves no trace in the reader, the finished edition or its d
   expect tab.attribute(css(".appendix .spread:nth-child(5) .plate"), "aria-label")
     == "The Rain, as Maren tells it. Bess keeps the wheel turning for a dead man. Heard from Nell: Bess feeds the masons."
 
-  tab.click("Download the text")
-  [file] = tab.downloads() else panic("one file is downloaded")
+  file = download(tab)
   for shown in tab.texts(css(".passage, .remark")) { expect file.body.contains(shown) }
   for trace in [" prised", "Seven stones"] {
     expect not tab.screen().contains(trace) and not file.body.contains(trace)
@@ -65,14 +64,4 @@ test "an answer is worded, drawn and judged like any passage" {
   tab.click("The Review")
   expect tab.texts(css(".suspicion"))[1] == "7" and tab.texts(css(".sympathy"))[1] == "−2"
   expect heard(tab, "Aldous carries off the bridge chest") == "Chapter 4"
-}
-
-test "a copied link opens the marked book for someone else" {
-  tab = open_book("bbbbrb", 7, marks: "33.41r")
-  tab.click("Copy a link to it")
-  (_, some(query)) = (tab.copied() else "").cut('?') else panic("the link has a query")
-  friend = test_tabs.open_tab("/?{query}", browser: "friend")
-  expect friend.texts(css(".passage")) == tab.texts(css(".passage"))
-  friend.click("Revise this edition")
-  expect friend.address().ends_with("told=bbbbrb&marks=33.41r&page=1")
 }

@@ -1,5 +1,5 @@
 import test_tabs { BrowserTab, css }
-import ./playing { cut, open_book, pick, strike, tell }
+import ./playing { cut, open_book, pick, recast, strike, tell }
 import ./rules/story { Person }
 
 with test_tabs
@@ -54,8 +54,7 @@ test "another draft is unmarked, and only giving it the chapter rubs that one ma
   pick(tab, :builder)
   expect tab.texts(css(".spread")) == marked
 
-  pick(tab, :reeve)
-  tab.click("Let Aldous tell it instead")
+  recast(tab, :reeve)
   expect tab.address().ends_with("told=bbbrrb&marks=33&page=4") and tab.count(css(".passage")) == 3
 }
 

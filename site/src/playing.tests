@@ -1,5 +1,5 @@
-// Steps that the page tests share. By default they play village 1, where Jory is the culprit.
-import test_tabs { BrowserTab, css, open_tab }
+// The steps that the page tests share. By default they play village 1, where Jory is the culprit.
+import test_tabs { BrowserTab, TestFile, css, open_tab }
 import ./rules/story { Person }
 
 pub fn open_book(
@@ -13,15 +13,24 @@ pub fn open_book(
   open_tab("/?village={village}&commission={commission}&told={told}{marked}&page={page}")
 }
 
+// Looks at a witness's draft.
 pub fn pick(tab: BrowserTab, narrator: Person) {
   tab.click("{narrator.first_name} the {narrator.trade}")
 }
 
+// Gives the open chapter its first narrator.
 pub fn tell(tab: BrowserTab, narrator: Person) {
   pick(tab, narrator)
   tab.click("Let {narrator.first_name} tell it")
 }
 
+// Gives the open chapter to someone else.
+pub fn recast(tab: BrowserTab, narrator: Person) {
+  pick(tab, narrator)
+  tab.click("Let {narrator.first_name} tell it instead")
+}
+
+// Opens the pencil's dialog, and picks a passage in it.
 pub fn strike(tab: BrowserTab, passage: Int) {
   tab.click("Use the blue pencil")
   tab.click(css(".marking label:nth-of-type({passage}) input"))
@@ -30,4 +39,22 @@ pub fn strike(tab: BrowserTab, passage: Int) {
 pub fn cut(tab: BrowserTab, passage: Int) {
   strike(tab, passage)
   tab.click("Cut passage {passage}")
+}
+
+pub fn download(tab: BrowserTab) -> TestFile {
+  tab.click("Download the text")
+  [file] = tab.downloads() else panic("one file is downloaded")
+  file
+}
+
+// Copies the link to a finished edition, and opens it in someone else's browser.
+pub fn follow_copied_link(tab: BrowserTab) -> BrowserTab {
+  tab.click("Copy a link to it")
+  (_, some(query)) = (tab.copied() else "").cut('?') else panic("the link has a query")
+  open_tab("/?{query}", browser: "friend")
+}
+
+// One column of "What really happened", counting from 1.
+pub fn chronicle_column(tab: BrowserTab, number: Int) -> List<Text> {
+  tab.texts(css("tbody td:nth-child({number}) > span"))
 }

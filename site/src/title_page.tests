@@ -1,7 +1,7 @@
 import random
 import test_tabs { BrowserTab, css, open_tab }
 import ./place { Place }
-import ./playing { cut, open_book, pick, tell }
+import ./playing { cut, open_book, recast, tell }
 import ./rules/commission { Commission }
 import ./rules/story { Person }
 import ./words/briefs
@@ -50,8 +50,7 @@ test "a bookmark opens its book, even if no unmarked edition earns the commissio
   // Once the book is finished, the card closes again.
   tab.click(card)
   tab.click("The Arch")
-  pick(tab, :reeve)
-  tab.click("Let Aldous tell it instead")
+  recast(tab, :reeve)
   tab.click("The Fall")
   tell(tab, :builder)
   tab.click("Next chapter")
@@ -150,8 +149,7 @@ test "revising a finished edition leaves a half-told book where it was" {
   tab = open_book("gg", 3)
   tell(tab, :builder)
   tab.visit("/?commission=mercy&told=ffffff&page=1")
-  pick(tab, :builder)
-  tab.click("Let Maren tell it instead")
+  recast(tab, :builder)
   tab.visit("/")
   expect tab.texts(css(".bookmark")) == ["At chapter 4"]
 }
@@ -159,8 +157,7 @@ test "revising a finished edition leaves a half-told book where it was" {
 test "a commission stays earned in its village, even if the book is then spoiled" {
   tab = open_book("bbfrr", 6)
   tell(tab, :builder)
-  pick(tab, :ferryman)
-  tab.click("Let Jory tell it instead")
+  recast(tab, :ferryman)
   tab.click("Read the review")
   expect tab.is_visible("Returned")
   tab.visit("/")
@@ -168,13 +165,6 @@ test "a commission stays earned in its village, even if the book is then spoiled
   expect tab.count(css(".bookmark")) == 0
   tab.click("Withymere →")
   expect tab.count(css(".seal")) == 0
-}
-
-// Opens a finished edition of Nothing but the Truth, and gives one chapter to someone else.
-fn recast(tab: BrowserTab, told: Str, chapter: Int, narrator: Person) {
-  tab.visit("/?commission=truth&told={told}&page={chapter}")
-  pick(tab, narrator)
-  tab.click("Let {narrator.first_name} tell it instead")
 }
 
 // Follows each link under "Your editions", and gives its mark, its book and the stamp on its
@@ -196,13 +186,13 @@ test "the winning book stays on the title page until the player casts another wi
   set_time_limit(120s)
   tab = open_book("bbbbr", 6, commission: "truth")
   tell(tab, :girl)
-  pick(tab, :builder)
-  tab.click("Let Maren tell it instead")
+  recast(tab, :builder)
   tab.reload()
   expect editions(tab) == ["earned bbbbrg Earned", "returned bbbbrb Returned"]
   expect tab.texts(css(".offer:has(.seal) h3")) == ["Nothing but the Truth"]
 
-  recast(tab, "ffffff", 1, :builder)
+  tab.visit("/?commission=truth&told=ffffff&page=1")
+  recast(tab, :builder)
   expect editions(tab) == ["earned bbbbrg Earned", "returned bfffff Returned"]
 
   // This one wins too, but it's only being read.
@@ -210,7 +200,8 @@ test "the winning book stays on the title page until the player casts another wi
   expect tab.texts(css(".stamp")) == ["Earned"]
   expect editions(tab) == ["earned bbbbrg Earned", "returned bfffff Returned"]
 
-  recast(tab, "bbbbrg", 5, :miller)
+  tab.visit("/?commission=truth&told=bbbbrg&page=5")
+  recast(tab, :miller)
   expect editions(tab) == ["earned bbbbmg Earned"]
 }
 
@@ -233,7 +224,8 @@ fn open_old_save(last: Person) -> BrowserTab {
 test "an old save's finished book is kept as the winner if it earns its commission" {
   tab = open_old_save(:girl)
   expect editions(tab) == ["earned bbbbrg Earned"]
-  recast(tab, "ffffff", 1, :builder)
+  tab.visit("/?commission=truth&told=ffffff&page=1")
+  recast(tab, :builder)
   expect editions(tab) == ["earned bbbbrg Earned", "returned bfffff Returned"]
   expect tab.texts(css(".marks b")) == ["At chapter 2", "✓ Earned"]
 }
@@ -241,7 +233,8 @@ test "an old save's finished book is kept as the winner if it earns its commissi
 test "an old save's seal doesn't make a winner of a book that was returned" {
   tab = open_old_save(:builder)
   expect editions(tab) == ["returned bbbbrb Returned"]
-  recast(tab, "ffffff", 1, :builder)
+  tab.visit("/?commission=truth&told=ffffff&page=1")
+  recast(tab, :builder)
   expect editions(tab) == ["returned bfffff Returned"] and tab.count(css(".seal")) == 1
 }
 
@@ -319,8 +312,7 @@ test "a marked book earns its commission, but never displaces a winner with fewe
   tab.click("Forgive the Builder, earned, 2 marks")
   expect tab.texts(css(".stamp")) == ["Earned 2 marks"]
   tab.click("The Rain")
-  pick(tab, :reeve)
-  tab.click("Let Aldous tell it instead")
+  recast(tab, :reeve)
   expect links(tab) == ["earned 1 mark: bbbrrb&marks=33"]
 
   tab.visit("/?commission=mercy&told=bbbrrb&marks=33&page=3")
