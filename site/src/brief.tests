@@ -1,4 +1,5 @@
-import test_tabs { BrowserTab, css, open_tab }
+// The commission's terms and their ticks, and the help.
+import test_tabs { BrowserTab, css }
 import ./playing { open_book, tell }
 
 with test_tabs
@@ -78,41 +79,6 @@ test "a revelation that's told twice adds one to the count of surprises" {
   tab = open_book("bbbb", 4, commission: "sensation")
   expect tab.texts(css(".brief li"))
     == ["is surprised 7 times (4 so far)", "hears all five narrators (1 so far)"]
-}
-
-test "a hint says whether the book can still earn its commission" {
-  fresh = open_book("", 1, commission: "twist")
-  fresh.click("Ask for a hint")
-  expect fresh.has_text(css(".toast"), "It can still be done. Try giving chapter 1 to ")
-
-  // Maren gives the cause away in chapter 4.
-  spoiled = open_book("bbfb", 5, commission: "twist")
-  spoiled.click("Ask for a hint")
-  expect spoiled.has_text(
-    css(".toast"),
-    "It can’t be done as it stands. Go back and give chapter 4 to ",
-  )
-
-  hopeless = open_tab("/?village=6&commission=mercy")
-  hopeless.click("Ask for a hint")
-  expect hopeless.has_text(
-    css(".toast"),
-    "No unmarked edition of this village earns this commission.",
-  )
-}
-
-test "a hint keeps the marks if any edition with them wins, and otherwise gives up the latest" {
-  go_back = "It can’t be done as it stands. Go back and"
-  (commission, marks, hint) = each(
-    ("whitewash", "43", "{go_back} give chapter 2 to Aldous."),
-    ("truth", "33", "{go_back} give chapter 6 to Nell."),
-    ("truth", "33.43", "{go_back} rub out the mark in chapter 4."),
-    ("truth", "43.33", "{go_back} rub out the mark in chapter 4."),
-    ("mercy", "43", "You’ve earned it. Don’t change a word."),
-  )
-  tab = open_book("bbbbrb", 4, commission: commission, marks: marks)
-  tab.click("Ask for a hint")
-  expect tab.has_text(css(".toast"), hint)
 }
 
 test "the help opens and closes" {

@@ -1,5 +1,5 @@
 import test_tabs { css, open_tab }
-import ./playing { chronicle_column, download, follow_copied_link, open_book, tell }
+import ./playing { ask_for_hint, chronicle_column, download, follow_copied_link, open_book, tell }
 import ./rules/story { Person }
 import ./rules/village { Village }
 import ./words/script
@@ -22,8 +22,7 @@ test "a whole game, from the title page to forgiveness for the builder" {
   expect tab.texts(css(".byline")) == ["as told by Maren, Aldous and Jory"]
   expect tab.texts(css(".sympathy")) == ["+11", "+1", "+1", "+3", "0"]
   expect tab.texts(css(".suspicion")) == ["13 ← blamed", "3", "1", "6", "0"]
-  tab.click("Ask for a hint")
-  expect tab.has_text(css(".toast"), "You’ve earned it.")
+  expect ask_for_hint(tab) == ["You’ve earned it. Don’t change a word."]
 }
 
 test "a book that misses is returned with the terms that it missed, and can be revised" {

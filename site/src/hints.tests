@@ -1,21 +1,44 @@
+// What a hint says, and for how long it stays on the screen.
 import random
 import test_tabs { BrowserTab, css, open_tab, wait }
-import ./playing { open_book, pick, recast }
+import ./playing { ask_for_hint, hints, open_book, pick, recast }
 import ./rules/story { Person }
 
 with test_tabs
 
 const earned = "You’ve earned it. Don’t change a word."
-const recast_the_rain = "It can’t be done as it stands. Go back and give chapter 4 to Aldous."
+const go_back = "It can’t be done as it stands. Go back and"
+const recast_the_rain = "{go_back} give chapter 4 to Aldous."
 
-fn hints(tab: BrowserTab) -> List<Text> { tab.texts(css(".toast span")) }
+test "a hint says whether the book can still earn its commission" {
+  fresh = open_book("", 1, commission: "twist")
+  expect ask_for_hint(fresh) == ["It can still be done. Try giving chapter 1 to Maren."]
+
+  // Maren gives the cause away in chapter 4.
+  spoiled = open_book("bbfb", 5, commission: "twist")
+  expect ask_for_hint(spoiled) == ["{go_back} give chapter 4 to Aldous."]
+
+  hopeless = open_tab("/?village=6&commission=mercy")
+  expect ask_for_hint(hopeless) == ["No unmarked edition of this village earns this commission."]
+}
+
+test "a hint keeps the marks if any edition with them wins, and otherwise gives up the latest" {
+  (commission, marks, hint) = each(
+    ("whitewash", "43", "{go_back} give chapter 2 to Aldous."),
+    ("truth", "33", "{go_back} give chapter 6 to Nell."),
+    ("truth", "33.43", "{go_back} rub out the mark in chapter 4."),
+    ("truth", "43.33", "{go_back} rub out the mark in chapter 4."),
+    ("mercy", "43", "{earned}"),
+  )
+  tab = open_book("bbbbrb", 4, commission: commission, marks: marks)
+  expect ask_for_hint(tab) == [hint]
+}
 
 test "a hint goes with the mark that it counted on, and the next leaves the pencil clear" {
   set_time_limit(120s)
   tab = open_book("bbbbrb", 4, marks: "43")
   tab.resize(1280, 800)
-  tab.click("Ask for a hint")
-  expect hints(tab) == [earned]
+  expect ask_for_hint(tab) == [earned]
   tab.click("Rub out the mark")
   expect hints(tab) == []
   for _ in 0..3 { tab.click("Ask for a hint") }
@@ -33,16 +56,13 @@ test "a hint stays while it's being followed, and goes once the book changes or 
   expect hints(tab) == [recast_the_rain]
   recast(tab, :reeve)
   expect hints(tab) == []
-  tab.click("Ask for a hint")
-  expect hints(tab) == [earned]
+  expect ask_for_hint(tab) == [earned]
   tab.back()
   expect hints(tab) == []
-  tab.click("Ask for a hint")
-  expect hints(tab) == [recast_the_rain]
+  expect ask_for_hint(tab) == [recast_the_rain]
   tab.forward()
   expect hints(tab) == []
-  tab.click("Ask for a hint")
-  expect hints(tab) == [earned]
+  expect ask_for_hint(tab) == [earned]
   tab.click("Whose Side of the Bridge")
   expect hints(tab) == []
 }
@@ -104,8 +124,7 @@ fn book_in(tab: BrowserTab) -> Text { tab.address().cut_text("&page=").0 }
 // What someone who had just opened this address would be told.
 fn fresh_hint(address: Str) -> Text {
   stranger = open_tab(address, browser: "stranger")
-  stranger.click("Ask for a hint")
-  hint = hints(stranger)[0]
+  hint = ask_for_hint(stranger)[0]
   stranger.close()
   hint
 }

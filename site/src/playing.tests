@@ -41,6 +41,14 @@ pub fn cut(tab: BrowserTab, passage: Int) {
   tab.click("Cut passage {passage}")
 }
 
+// The words of each hint that's on the screen.
+pub fn hints(tab: BrowserTab) -> List<Text> { tab.texts(css(".toast span")) }
+
+pub fn ask_for_hint(tab: BrowserTab) -> List<Text> {
+  tab.click("Ask for a hint")
+  hints(tab)
+}
+
 pub fn download(tab: BrowserTab) -> TestFile {
   tab.click("Download the text")
   [file] = tab.downloads() else panic("one file is downloaded")
