@@ -1,5 +1,7 @@
 // The steps that the page tests share. By default they play village 1, where Jory is the culprit.
+import json { Json }
 import test_tabs { BrowserTab, TestFile, css, open_tab }
+import ./rules/commission { Commission }
 import ./rules/story { Person }
 
 pub fn open_book(
@@ -65,4 +67,31 @@ pub fn follow_copied_link(tab: BrowserTab) -> BrowserTab {
 // One column of "What really happened", counting from 1.
 pub fn chronicle_column(tab: BrowserTab, number: Int) -> List<Text> {
   tab.texts(css("tbody td:nth-child({number}) > span"))
+}
+
+// What's stored for one commission. A field that's none is left out, as in the older forms of save.
+// This is apart from the shelf's own type, so that it doesn't follow a change to that.
+pub data Save {
+  is_earned: Bool? = none,
+  unfinished: List<Person>? = none,
+  finished: List<Person>? = none,
+  winner: List<Person>? = none,
+  unfinished_marks: Text? = none,
+  finished_marks: Text? = none,
+}
+
+data Stored { books: Map<Text, Save> }
+Stored is Json
+
+// Replaces all that the browser has stored, giving each of these commissions the same save.
+pub fn store_saves(tab: BrowserTab, commissions: [Commission], save: Save, village: Int = 1) {
+  books = Map.of(commissions, commission => ("{village}/{commission.name}", save))
+  tab.store(:local, "shelf", json.encode(Stored { books }))
+}
+
+// The narrators for letters such as "bbfr".
+pub fn narrators(told: Str) -> List<Person> {
+  told.bytes.map(letter => {
+    Person.all.first_where(person => person.name[0] == letter) else panic("nobody is {Char(letter)}")
+  })
 }
