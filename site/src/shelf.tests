@@ -1,75 +1,62 @@
 import ./place { Place }
 
-// Few editions win, so the books are drawn from these, for village 1's Nothing but the Truth.
-table Book   | told: Str | wins: Bool {
-  won        | "bbbbrg"  | true
-  won_again  | "bbbbmg"  | true
-  lost       | "bbbbrb"  | false
-  lost_again | "bfffff"  | false
-  half_told  | "bbbbr"   | false
+// Few editions win, so the test draws from these, in village 1. A sample that earns one of the two
+// commissions loses the other.
+table Sample    | told: Str | marks: Str | count: Int | earns: Commission? {
+  truth_win     | "bbbbrg"  | ""         | 0          | :truth
+  another_truth | "bbbbmg"  | ""         | 0          | :truth
+  mercy_win     | "bbbrrb"  | ""         | 0          | :mercy
+  one_cut       | "bbbbrb"  | "43"       | 1          | :mercy
+  another_cut   | "bbbrrb"  | "33"       | 1          | :mercy
+  two_cuts      | "bbbbrb"  | "33.43"    | 2          | :mercy
+  loss          | "bbbbrb"  | ""         | 0          | none
+  another_loss  | "bfffff"  | ""         | 0          | none
+  questioned    | "bbbbrb"  | "41r"      | 1          | none
+  half_told     | "bbbbr"   | ""         | 0          | none
+  half_marked   | "bbbbr"   | "21.41r"   | 2          | none
 }
 
-fn Book.edition(self) -> Edition { Place.parse("1", "truth", @told, "").edition }
+fn Sample.edition(self) -> Edition { Place.parse("1", "", @told, "", marks: @marks).edition }
 
-test "whatever is cast, the last winner is listed, and then the last finished book if it lost" (
-  old_save: Book?,
-  casts: List<Book>,
-) {
-  village = Village(1)
-  var progress = Progress {}, history = List<Book>()
-  if old_save is some(book) and book != :half_told {
-    progress.finished = book.edition()
-    history.push(book)
-  }
+fn Sample.is_finished(self) -> Bool { @told.size == 6 }
 
-  for book in casts {
-    progress.record(village, :truth, [], book.edition())
-    if book != :half_told { history.push(book) }
-
-    var expected = List<Edition>()
-    if history.last_where(past => past.wins) is some(winner) { expected.push(winner.edition()) }
-    if history.last() is some(last) and not last.wins { expected.push(last.edition()) }
-    expect progress.editions(village, :truth) == expected
-  }
+// A slow model of "Your editions", from every edition that was ever finished.
+fn would_list(finished: [Sample], commission: Commission) -> List<Edition> {
+  var listed = List<Edition>()
+  winners = finished.filter(sample => sample.earns == commission)
+  fewest = winners.map(winner => winner.count).min()
+  best = winners.last_where(winner => winner.count == fewest)
+  if best is some(winner) { listed.push(winner.edition()) }
+  if finished.last() is some(last) and last != best { listed.push(last.edition()) }
+  listed
 }
-
-// These are for village 1's Forgive the Builder.
-table Marked  | told: Str | marks: Str | count: Int | wins: Bool {
-  clean_win   | "bbbrrb"  | ""         | 0          | true
-  one_cut     | "bbbbrb"  | "43"       | 1          | true
-  another_cut | "bbbrrb"  | "33"       | 1          | true
-  two_cuts    | "bbbbrb"  | "33.43"    | 2          | true
-  clean_loss  | "bbbbrb"  | ""         | 0          | false
-  questioned  | "bbbbrb"  | "41r"      | 1          | false
-  half_told   | "bbbbr"   | "21.41r"   | 2          | false
-}
-
-fn Marked.edition(self) -> Edition { Place.parse("1", "mercy", @told, "", marks: @marks).edition }
 
 test "whatever is saved, the last winner with the fewest marks is listed, then the last finished" (
-  books: List<Marked>,
+  old_save: Sample?,
+  changes: List<Sample>,
 ) {
   village = Village(1)
-  var stored = Saved {}, history = List<Marked>()
-  for book in books {
-    var progress = stored.progress(village)
-    progress.record(village, :mercy, [], book.edition())
-    stored = Saved.of(progress)
-    expect stored.progress(village) == progress
-    if book != :half_told { history.push(book) }
+  for commission in [Commission.mercy, :truth] {
+    var stored = Saved {}, finished = List<Sample>()
+    if old_save is some(sample) and sample.is_finished() {
+      stored = Saved.of(Progress { finished: sample.edition() })
+      finished.push(sample)
+    }
 
-    var expected = List<Edition>()
-    fewest = history.filter(past => past.wins).map(past => past.count).min()
-    best = history.last_where(past => past.wins and past.count == fewest)
-    if best is some(winner) { expected.push(winner.edition()) }
-    if history.last() is some(last) and last != best { expected.push(last.edition()) }
-    expect progress.editions(village, :mercy) == expected
+    for sample in changes {
+      var progress = stored.progress(village)
+      progress.record(village, commission, [], sample.edition())
+      stored = Saved.of(progress)
+      if sample.is_finished() { finished.push(sample) }
+      expect stored.progress(village) == progress
+      expect progress.editions(village, commission) == would_list(finished, commission)
+    }
   }
 }
 
 test "a winner whose marks an earlier release has dropped doesn't keep a real one off the list" {
   village = Village(1)
-  var progress = Progress { is_earned: true, winner: Marked.clean_loss.edition() }
-  progress.record(village, :mercy, [], Marked.two_cuts.edition())
-  expect progress.editions(village, :mercy) == [Marked.two_cuts.edition()]
+  var progress = Progress { is_earned: true, winner: Sample.loss.edition() }
+  progress.record(village, :mercy, [], Sample.two_cuts.edition())
+  expect progress.editions(village, :mercy) == [Sample.two_cuts.edition()]
 }
