@@ -117,19 +117,6 @@ test "a suspect is watched until the reader has read of the fall, and blamed fro
   expect tab.has_text(css(".verdict"), "I still think it was Jory.")
 }
 
-test "every screen fits a phone" {
-  set_time_limit(120s)
-  tab = open_tab("/")
-  tab.resize(360, 740)
-  expect not tab.overflows_horizontally(css("html"))
-  tab.visit("/?commission=twist&told=bbfbbf&page=1")
-  expect not tab.overflows_horizontally(css("html"))
-  tab.click("The Review")
-  expect not tab.overflows_horizontally(css("html"))
-  tab.click("What really happened (spoilers)")
-  expect not tab.overflows_horizontally(css("html"))
-}
-
 test "clicking about at random breaks nothing" {
   set_time_limit(120s)
   open_book("gmrfgm", each(3, 7)).run_random_steps(40)

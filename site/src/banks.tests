@@ -36,14 +36,3 @@ test "each face keeps to its own lane, with its number, whoever has the ring" {
     for i in 1..5 { expect gap(walkers[i - 1], walkers[i]) >= 2.0 }
   }
 }
-
-// A long chapter may run past the window, but the page with the chart mustn't be what does it.
-test "the chart leaves the open book inside a 1280 by 800 window" {
-  set_time_limit(120s)
-  tab = open_book("b", 1, commission: "twist")
-  tab.resize(1280, 800)
-  expect tab.bounding_box(css("main")).height <= 800.0
-  tab.visit("/?village=7&commission=twist&told=gmrfbb&page=7")
-  book = tab.bounding_box(css("main > .spread"))
-  expect book.y + book.height <= 800.0
-}

@@ -63,17 +63,6 @@ test "someone who is only watched isn't ticked as blamed" {
   expect ticks(tab)[0] == tick
 }
 
-test "terms that wait for the end don't push the book down a laptop's window" {
-  set_time_limit(120s)
-  tab = open_book("bbbrb", 5)
-  tab.resize(1280, 800)
-  top = tab.bounding_box(css(".spread")).y
-  for commission in ["truth", "twist"] {
-    tab.visit("/?commission={commission}&told=bbbrb&page=5")
-    expect tab.is_visible("decided at the end") and tab.bounding_box(css(".spread")).y == top
-  }
-}
-
 test "a revelation that's told twice adds one to the count of surprises" {
   // Maren tells three griefs in chapter 3, and then one of them again, with the cause.
   tab = open_book("bbbb", 4, commission: "sensation")

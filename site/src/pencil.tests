@@ -157,38 +157,6 @@ test "the pencil keeps clear of the notes and slips in the margin" {
   }
 }
 
-test "the pencil and a struck gist add nothing to the height of the open book" {
-  set_time_limit(120s)
-  tab = open_book("bbbf", 4, village: 6, marks: each("", "43", "43r"))
-  tab.resize(1280, 800)
-  expect tab.bounding_box(css(".chapter")).y == tab.bounding_box(css(".right-page")).y + 24.0
-  expect tab.bounding_box(css("main")).height <= 800.0
-}
-
-test "an answer that's two lines longer than the struck passage still fits the window" {
-  set_time_limit(120s)
-
-  // After Bess's chapter, Jory's has a handover too. With both that and the answer, it may scroll.
-  (told, marks) = each(("mmgffm", ""), ("mmgffm", "52b"), ("mmgmfm", ""))
-  tab = open_book(told, 5, village: 563, marks: marks)
-  tab.resize(1280, 800)
-  expect tab.bounding_box(css("main")).height <= 800.0
-}
-
-test "on a phone, every button of the pencil can be reached and tapped" {
-  set_time_limit(120s)
-  tab = open_book("bbbbrb", 4)
-  tab.resize(320, 640)
-  strike(tab, 2)
-  expect not tab.overflows_horizontally(css(".marking"))
-  for box in tab.bounding_boxes(css(".marking button, .marking label, .blue-pencil button")) {
-    expect box.height >= 40.0 and box.x >= 0.0 and box.x + box.width <= 320.0
-  }
-
-  tab.click("Ask about Nell")
-  expect tab.address().contains("marks=42g") and not tab.overflows_horizontally(css("html"))
-}
-
 test "clicking about at random with the pencil in hand breaks nothing" {
   set_time_limit(120s)
   tab = open_book("gmrfgm", 3, marks: "21.41r")

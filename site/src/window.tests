@@ -1,10 +1,15 @@
-// What stays in view in a small window, where the faces and the foot of the page lie over the book.
-import test_tabs { BoundingBox, BrowserTab, css }
-import ./playing { open_book, pick }
+// Whether each screen fits its window, and what stays in view in a small one, where the faces and
+// the foot of the page lie over the book.
+import test_tabs { BoundingBox, BrowserTab, css, open_tab }
+import ./playing { Save, narrators, open_book, pick, store_saves, strike, tell }
 import ./rules/commission { Commission }
 import ./rules/story { Person }
 
 with test_tabs
+
+fn scrolls_sideways(tab: BrowserTab) -> Bool { tab.overflows_horizontally(css("html")) }
+
+fn page_height(tab: BrowserTab) -> F64 { tab.bounding_box(css("main")).height }
 
 // Layout is in fractions of a pixel, and scrolling is in whole ones.
 fn is_on_screen(box: BoundingBox, width: Int, height: Int) -> Bool {
@@ -13,6 +18,130 @@ fn is_on_screen(box: BoundingBox, width: Int, height: Int) -> Bool {
     and box.y > -1.0
     and box.y + box.height < F64(height + 1)
 }
+
+// Each screen's height and width.
+
+test "every screen fits a phone" {
+  set_time_limit(120s)
+  tab = open_tab("/")
+  tab.resize(360, 740)
+  expect not scrolls_sideways(tab)
+  tab.visit("/?commission=twist&told=bbfbbf&page=1")
+  expect not scrolls_sideways(tab)
+  tab.click("The Review")
+  expect not scrolls_sideways(tab)
+  tab.click("What really happened (spoilers)")
+  expect not scrolls_sideways(tab)
+}
+
+test "twelve editions each have a name and room of their own, on a phone too" {
+  set_time_limit(120s)
+  tab = open_tab("/")
+  for (commission, start, last) in [
+    ("mercy", "bbbrb", Person.builder),
+    ("truth", "bbbbr", :girl),
+    ("twist", "bbbrb", :ferryman),
+    ("whitewash", "bbmrm", :girl),
+    ("elegy", "bbbbm", :reeve),
+    ("sensation", "bbgmr", :ferryman),
+  ] {
+    tab.visit("/?commission={commission}&told={start}")
+    tell(tab, last)
+    tab.visit("/?commission={commission}&told=fffff")
+    tell(tab, :ferryman)
+  }
+
+  tab.visit("/")
+  for title in tab.texts(css(".offer h3")) {
+    expect tab.is_visible("{title}, earned") and tab.is_visible("{title}, returned")
+  }
+
+  tab.resize(1280, 800)
+  expect page_height(tab) <= 800.0
+  for width in [1280, 1000, 390, 320] {
+    tab.resize(width, 800)
+    links = tab.bounding_boxes(css(".finished a"))
+    expect links.size == 12 and not scrolls_sideways(tab)
+    for i, title in tab.bounding_boxes(css(".finished span")) {
+      (earned, returned) = (links[2 * i], links[2 * i + 1])
+      expect earned.y == returned.y and earned.height >= 24.0 and title.height <= earned.height
+      expect title.x + title.width <= earned.x and earned.x + earned.width + 8.0 <= returned.x
+    }
+  }
+}
+
+test "six rows of marked editions fit a laptop's window, and a phone's width" {
+  set_time_limit(120s)
+  tab = open_tab("/")
+  told = narrators("gggggg")
+  store_saves(tab, Commission.all, Save {
+    winner: told,
+    finished: told,
+    finished_marks: "31.41.51",
+  })
+
+  tab.resize(1280, 800)
+  expect tab.texts(css(".finished small")) == List.filled(6, "3 marks")
+  expect page_height(tab) <= 800.0
+  tab.resize(320, 800)
+  expect not scrolls_sideways(tab)
+}
+
+test "terms that wait for the end don't push the book down a laptop's window" {
+  set_time_limit(120s)
+  tab = open_book("bbbrb", 5)
+  tab.resize(1280, 800)
+  top = tab.bounding_box(css(".spread")).y
+  for commission in ["truth", "twist"] {
+    tab.visit("/?commission={commission}&told=bbbrb&page=5")
+    expect tab.is_visible("decided at the end") and tab.bounding_box(css(".spread")).y == top
+  }
+}
+
+// A long chapter may run past the window, but the page with the chart mustn't be what does it.
+test "the chart leaves the open book inside a 1280 by 800 window" {
+  set_time_limit(120s)
+  tab = open_book("b", 1, commission: "twist")
+  tab.resize(1280, 800)
+  expect page_height(tab) <= 800.0
+  tab.visit("/?village=7&commission=twist&told=gmrfbb&page=7")
+  book = tab.bounding_box(css("main > .spread"))
+  expect book.y + book.height <= 800.0
+}
+
+test "the pencil and a struck gist add nothing to the height of the open book" {
+  set_time_limit(120s)
+  tab = open_book("bbbf", 4, village: 6, marks: each("", "43", "43r"))
+  tab.resize(1280, 800)
+  expect tab.bounding_box(css(".chapter")).y == tab.bounding_box(css(".right-page")).y + 24.0
+  expect page_height(tab) <= 800.0
+}
+
+test "an answer that's two lines longer than the struck passage still fits the window" {
+  set_time_limit(120s)
+
+  // After Bess's chapter, Jory's has a handover too. With both that and the answer, it may scroll.
+  (told, marks) = each(("mmgffm", ""), ("mmgffm", "52b"), ("mmgmfm", ""))
+  tab = open_book(told, 5, village: 563, marks: marks)
+  tab.resize(1280, 800)
+  expect page_height(tab) <= 800.0
+}
+
+test "on a phone, every button of the pencil can be reached and tapped" {
+  set_time_limit(120s)
+  tab = open_book("bbbbrb", 4)
+  tab.resize(320, 640)
+  strike(tab, 2)
+  expect not tab.overflows_horizontally(css(".marking"))
+  for box in tab.bounding_boxes(css(".marking button, .marking label, .blue-pencil button")) {
+    expect box.height >= 40.0 and box.x >= 0.0 and box.x + box.width <= 320.0
+  }
+
+  tab.click("Ask about Nell")
+  expect tab.address().contains("marks=42g") and not scrolls_sideways(tab)
+}
+
+// The foot of the page.
 
 fn expect_foot_on_screen(tab: BrowserTab, width: Int, height: Int) {
   expect not tab.overflows_horizontally(css("html, footer, footer button"))
@@ -54,9 +183,10 @@ test "in any window, both buttons at the foot are on the screen, whatever they s
   }
 }
 
+// The focus.
+
 // Goes round the page by Tab and back by Shift+Tab, expecting each button and link to be in view
 // while it has the focus. Gives their names.
-// focus.
 fn tab_through(tab: BrowserTab, width: Int, height: Int) -> List<Text> {
   focused = css("a:focus, button:focus")
   stops = tab.count(css("a[href], button:enabled:not([tabindex='-1']), [tabindex='0']"))
