@@ -1,3 +1,4 @@
+// The open book: its drafts, slips and notes, telling and recasting, and the bar of chapters.
 import test_tabs { css, open_tab }
 import ./playing { open_book, pick, recast, tell }
 
@@ -93,28 +94,6 @@ test "a double click tells one chapter, and stays on it" {
   tab = open_book("", 1)
   tab.double_click(css(".give"))
   expect tab.address().ends_with("told=b&page=1")
-}
-
-test "the river shows each person's sympathy and suspicion" {
-  tab = open_book("bbm", 4)
-  expect tab.texts(css(".sympathy")) == ["+3", "0", "+2", "+3", "−1"]
-  expect tab.texts(css(".suspicion")) == ["2", "0", "5", "5", "5"]
-  expect tab.count(css(".favor")) == 0
-
-  tell(tab, :builder)
-  expect tab.texts(css(".sympathy")) == ["+4", "0", "+8", "+1", "−1"]
-  expect tab.texts(css(".suspicion")) == ["2", "0", "4", "13 ← watched", "5"]
-  expect tab.count(css(".favor")) == 1 and tab.count(css(".person-miller .favor")) == 1
-  expect tab.attribute(css(".person-ferryman .bar"), "width") == "40"
-  expect tab.count(css(".person-miller .walker[style*='276px']")) == 1
-}
-
-test "a suspect is watched until the reader has read of the fall, and blamed from then on" {
-  tab = open_book("bbmb", 5)
-  expect tab.texts(css(".person-ferryman .accusation")) == ["← watched"]
-  tell(tab, :builder)
-  expect tab.texts(css(".person-ferryman .accusation")) == ["← blamed"]
-  expect tab.has_text(css(".verdict"), "I still think it was Jory.")
 }
 
 test "clicking about at random breaks nothing" {

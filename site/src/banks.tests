@@ -1,7 +1,30 @@
+// The river chart, which shows what the reader thinks of each person.
 import test_tabs { BoundingBox, css }
-import ./playing { open_book }
+import ./playing { open_book, tell }
 
 with test_tabs
+
+test "the river shows each person's sympathy and suspicion" {
+  tab = open_book("bbm", 4)
+  expect tab.texts(css(".sympathy")) == ["+3", "0", "+2", "+3", "−1"]
+  expect tab.texts(css(".suspicion")) == ["2", "0", "5", "5", "5"]
+  expect tab.count(css(".favor")) == 0
+
+  tell(tab, :builder)
+  expect tab.texts(css(".sympathy")) == ["+4", "0", "+8", "+1", "−1"]
+  expect tab.texts(css(".suspicion")) == ["2", "0", "4", "13 ← watched", "5"]
+  expect tab.count(css(".favor")) == 1 and tab.count(css(".person-miller .favor")) == 1
+  expect tab.attribute(css(".person-ferryman .bar"), "width") == "40"
+  expect tab.count(css(".person-miller .walker[style*='276px']")) == 1
+}
+
+test "a suspect is watched until the reader has read of the fall, and blamed from then on" {
+  tab = open_book("bbmb", 5)
+  expect tab.texts(css(".person-ferryman .accusation")) == ["← watched"]
+  tell(tab, :builder)
+  expect tab.texts(css(".person-ferryman .accusation")) == ["← blamed"]
+  expect tab.has_text(css(".verdict"), "I still think it was Jory.")
+}
 
 // In pixels. A box leaves out the ink of its outline, so it takes about 2 to see any gap.
 fn gap(above: BoundingBox, below: BoundingBox) -> F64 { below.y - (above.y + above.height) }

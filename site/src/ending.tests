@@ -1,3 +1,4 @@
+// The review, the finished edition and its download, and what really happened.
 import test_tabs { css, open_tab }
 import ./playing { ask_for_hint, chronicle_column, download, follow_copied_link, open_book, tell }
 import ./rules/story { Person }

@@ -1,3 +1,4 @@
+// The drawing beside each chapter.
 import test_tabs { css }
 import ./playing { open_book, pick }
 
