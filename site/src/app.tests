@@ -54,6 +54,18 @@ test "a slip doesn't promise sympathy for a kindness that an enemy only heard of
   expect tab.texts(css(".tally")) == ["Jory: suspicion +1", "Aldous: suspicion +4"]
 }
 
+test "a witness confirms what was half believed, which moves the reader but is no surprise" {
+  tab = open_book("m", 2)
+  pick(tab, :reeve)
+  expect tab.texts(css(".gist"))[0] == "Bess feeds the masons"
+  expect tab.texts(css(".standing"))[0] == "Eyewitness · half believed since chapter 1"
+  tell(tab, :reeve)
+  first_note = ".chapter > .line:nth-child(3) .note"
+  expect tab.texts(css("{first_note} .remark")) == ["So that really happened."]
+  expect tab.texts(css("{first_note} .tally")) == ["Bess: sympathy +1"]
+  expect tab.count(css("{first_note} .surprise")) == 0
+}
+
 test "recasting an earlier chapter keeps the later ones, and can spoil their surprises" {
   tab = open_book("bbmb", 4)
   expect tab.count(css(".surprise")) == 2

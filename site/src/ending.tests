@@ -36,6 +36,18 @@ test "a book that misses is returned with the terms that it missed, and can be r
   expect tab.address().ends_with("told=bbfbbf&page=1")
 }
 
+test "a reader who blames nobody and takes no side says so, on the cover and in the review" {
+  tab = open_book("bbrrmg", 7, commission: "whitewash")
+  expect tab.texts(css(".book-title")) == ["Nobody’s Side"]
+  expect tab.count(css(".cover .ornament")) == 1 and tab.count(css(".cover .portrait")) == 0
+  expect tab.texts(css(".stars")) == ["★★★☆☆"]
+  expect tab.texts(css(".headline")) == ["“I am still standing in the river”"]
+  expect tab.count(css(".walker")) == 5 and tab.count(css(".accusation, .favor")) == 0
+  expect tab.texts(css(".met")) == ["never hears the true cause"]
+  expect tab.texts(css(".stamp")) == ["Returned"]
+  expect tab.texts(css(".reply")) == ["The publisher still needs a reader who blames Bess."]
+}
+
 test "there's no review of an unfinished book" {
   tab = open_book("bbfbb", 7)
   expect tab.is_visible("Chapter 6, told by Maren Holt") and tab.count(css(".stamp")) == 0
@@ -66,6 +78,17 @@ test "the finished edition has every chapter as it was told, on the page and in 
     gap = file.body[read_to..].find_bytes(shown) else panic("this is out of order: {shown}")
     read_to += gap + shown.size
   }
+}
+
+test "the download has the title, the chapters with their notes indented, and then the review" {
+  lines = download(open_book("bbbbrb", 7, marks: "43")).text().lines()
+  expect lines[..3] == ["Maren’s Side", "", "1. The First Stone, told by Maren Holt"]
+  notes = lines.filter(line => line.contains("[In the margin: "))
+  expect notes.size == 16
+  expect notes[0] == "    [In the margin: No change, indeed. Soft old thing.]"
+  last_note = lines.find(notes[15]) else panic("it's one of the lines")
+  expect lines[last_note + 2]
+    == "The reader’s review, 4 of 5 stars: I blame Maren, and I forgive her"
 }
 
 test "a copied link opens the same edition for someone else" {

@@ -79,6 +79,17 @@ test "a hint lasts eight seconds, and its only button dismisses it" {
   expect hints(tab) == []
 }
 
+test "a hint stays for as long as the pointer rests on it" {
+  tab = open_book("bbbbrb", 4)
+  expect ask_for_hint(tab) == [recast_the_rain]
+  tab.hover(css(".toast"))
+  wait(12s)
+  expect hints(tab) == [recast_the_rain]
+  tab.hover(css("h1"))
+  wait(9s)
+  expect hints(tab) == []
+}
+
 // Whatever a player can do next. A move that the screen doesn't offer does nothing.
 type Move = pause | turn | look | recast | pencil | back | forward | leave_or_enter
 

@@ -82,6 +82,17 @@ test "the pencil works by keyboard alone, and keeps the focus" {
   expect tab.is_focused("Use the blue pencil") and not tab.address().contains("marks")
 }
 
+test "leaving the dialog changes nothing, and it starts afresh the next time" {
+  tab = open_book("bbbbrb", 4)
+  strike(tab, 3)
+  expect tab.texts(css(".cut")) == ["Cut passage 3"]
+  tab.click("Leave it as it is")
+  expect marks_left(tab) == "3 marks left" and not tab.address().contains("marks")
+  expect tab.stored_keys(:local) == [] and tab.is_focused("Use the blue pencil")
+  tab.click("Use the blue pencil")
+  expect tab.texts(css(".cut")) == ["Cut passage 1"]
+}
+
 test "Back closes the pencil's dialog if it takes the chapter away" {
   tab = open_book("bbb", 4)
   tell(tab, :builder)

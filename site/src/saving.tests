@@ -61,6 +61,23 @@ test "revising a finished edition leaves a half-told book where it was" {
   expect tab.texts(css(".bookmark")) == ["At chapter 4"]
 }
 
+test "a friend's link leaves the bookmark until it's changed, and Back doesn't undo that" {
+  tab = open_book("gg", 3)
+  tell(tab, :builder)
+  tab.visit("/?village=1&commission=mercy&told=f")
+  tab.click("Whose Side of the Bridge")
+  expect tab.texts(css(".bookmark")) == ["At chapter 4"]
+
+  tab.back()
+  tell(tab, :builder)
+  tab.back()
+  expect tab.address() == "/?village=1&commission=mercy&told=f"
+  tab.click("Whose Side of the Bridge")
+  expect tab.texts(css(".bookmark")) == ["At chapter 3"]
+  tab.click(css("h3", text: "Forgive the Builder"))
+  expect tab.address() == "/?village=1&commission=mercy&told=fb&page=3"
+}
+
 test "a bookmark opens its book, even if no unmarked edition earns the commission" {
   set_time_limit(120s)
   card = css(".offer", showing: "Nothing but the Truth")
@@ -217,7 +234,25 @@ test "a marked book earns its commission, but never displaces a winner with fewe
   expect your_editions(tab) == ["earned: mercy bbbrrb"]
 }
 
-// Older forms of save.
+// The forms of save, which shelf.stet lists.
+
+// If this stops matching, what players have saved may no longer open.
+const stored_today = """
+  \{"books":\{"1/mercy":\{"is_earned":true,"unfinished":["girl","miller","ferryman"],
+  "finished":["builder","builder","builder","builder","reeve","builder"],
+  "winner":["builder","builder","builder","builder","reeve","builder"],
+  "unfinished_marks":"21b","finished_marks":"33.43","winner_marks":"43"}}}
+  """
+
+test "today's form of save is written to the letter" {
+  tab = open_book("bbbbrb", 4)
+  cut(tab, 3)
+  tab.click("The Arch")
+  cut(tab, 3)
+  tab.visit("/?commission=mercy&told=gm&marks=21b")
+  tell(tab, :ferryman)
+  expect tab.stored(:local, "shelf") == stored_today.replace("\n", "")
+}
 
 test "a book that an earlier release saved can be finished, which takes out its bookmark" {
   tab = open_tab("/")
@@ -304,4 +339,17 @@ test "the game goes on when nothing can be saved" {
   tab.set_storage_full(true)
   tell(tab, :girl)
   expect tab.is_disabled("Nell has told it")
+}
+
+test "a save that was cut short counts as none, and the next edition is saved as usual" {
+  tab = open_tab("/")
+  tab.store(:local, "shelf", `{"books":{"1/mercy":{"unfinished":["gi`)
+  tab.reload()
+  expect tab.count(css(".offer[href]")) == 6 and tab.count(css(".bookmark, .seal, .finished")) == 0
+  tab.click(css("h3", text: "Forgive the Builder"))
+  tell(tab, :builder)
+  tab.click("Whose Side of the Bridge")
+  expect tab.texts(css(".bookmark")) == ["At chapter 2"]
+  tab.reload()
+  expect tab.texts(css(".bookmark")) == ["At chapter 2"]
 }

@@ -27,6 +27,20 @@ test "the road ends at the last village" {
   expect tab.count(css(".previous")) == 1 and tab.count(css(".next")) == 0
 }
 
+test "each card says how hard its commission is, and how many unmarked editions earn it" {
+  tab = open_tab("/")
+  cards = [
+    ("Forgive the Builder", "Gentle · 1,231"),
+    ("Nothing but the Truth", "Hard · 56"),
+    ("The Last-Page Twist", "Gentle · 1,282"),
+    ("A Convenient Villain", "Tricky · 507"),
+    ("An Elegy for Everyone", "Hard · 60"),
+    ("The Page-Turner", "Tricky · 315"),
+  ]
+  expect tab.texts(css(".offer h3")) == cards.map(((title, _)) => "{title}")
+  expect tab.texts(css(".odds")) == cards.map(((_, odds)) => "{odds} of 15,625 unmarked editions")
+}
+
 test "the title page counts unmarked editions, whatever marks its address has" {
   tab = open_tab("/?told=bbbbrb&marks=43")
   expect tab.texts(css(".odds")).first() == "Gentle · 1,231 of 15,625 unmarked editions"
