@@ -3,7 +3,7 @@ import site
 import widgets/toasts
 import ./place { Place }
 import ./rules/commission { Commission }
-import ./rules/edition
+import ./rules/editing
 import ./rules/story { Chapter }
 import ./rules/survey { Survey }
 import ./rules/village { Village }
@@ -27,7 +27,7 @@ live here = Place.parse(
 // The village follows only its number, so no choice of narrator can reach what happened there.
 live number = @here.number
 live history = Village(@number)
-live reader = edition.reader_of(@history, @here.edition)
+live reader = editing.reader_of(@history, @here.edition)
 
 // This takes about a third of a second, so only the title page and a hint ask for it.
 live editions = Survey(@history)
@@ -38,7 +38,7 @@ action show_hint(commission: Commission) {
   restart if running
 
   book = @here.edition
-  survey = if edition.mark_count(book) == 0 { @editions } else { Survey(@history, marked_as: book) }
+  survey = if editing.mark_count(book) == 0 { @editions } else { Survey(@history, marked_as: book) }
   _ = await toasts.show_with_button(briefs.hint(commission, book, survey), "", duration: 8s)
 }
 

@@ -1,6 +1,6 @@
 // Where a player is. All of it is kept in the address, so Back, a reload and a shared link work.
 import ./rules/commission { Commission }
-import ./rules/edition { Edition, Narrators }
+import ./rules/editing { Edition, Narrators }
 import ./rules/pencil { Mark, Position }
 import ./rules/story { Chapter, Person }
 import ./rules/village { Number, Village }
@@ -44,10 +44,10 @@ fn parse_narrators(told: Str) -> Narrators {
 
 // Makes the marks in text such as "33.41r", from the left, and skips any that can't be made.
 pub fn parse_marks(marks: Str, village: Village, narrators: Narrators) -> Edition {
-  var book = edition.unmarked(narrators)
+  var book = editing.unmarked(narrators)
   for entry in marks.split('.') {
     (chapter, mark) = parse_mark(entry) else continue
-    book = edition.with_mark(book, village, chapter, mark)
+    book = editing.with_mark(book, village, chapter, mark)
   }
 
   book

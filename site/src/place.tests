@@ -1,4 +1,4 @@
-import ./rules/edition { unmarked }
+import ./rules/editing { unmarked }
 
 test "an address gives the village, the commission, the narrators and the page" {
   expect Place.parse("12", "twist", "brmfg", "2") == Place {
@@ -65,13 +65,13 @@ test "a link leads back to the marks that it was made from" (
 ) {
   var book = unmarked(narrators)
   for (chapter, mark) in marks {
-    book = edition.with_mark(book, Village(number), chapter, mark)
+    book = editing.with_mark(book, Village(number), chapter, mark)
   }
 
   place = Place { number, commission: :mercy, edition: book }
   link = "{place.href()}"
   query = Map.of(link.split('&').list(), part => ("{part.cut('=').0}", "{part.cut('=').1 else ""}"))
-  expect query.has("marks") == (edition.mark_count(book) > 0)
+  expect query.has("marks") == (editing.mark_count(book) > 0)
   expect Place.parse("{number}", "mercy", query["told"], "1", marks: query.get("marks") else "")
     == place
 }

@@ -4,7 +4,7 @@ import json { Json }
 import storage
 import ./place { parse_marks, write_marks }
 import ./rules/commission { Commission }
-import ./rules/edition { Edition, Narrators, mark_count }
+import ./rules/editing { Edition, Narrators, mark_count }
 import ./rules/story
 import ./rules/village { Number, Village }
 

@@ -1,5 +1,5 @@
 // The responses that a player can set out to earn from the reader.
-import ./edition { Edition }
+import ./editing { Edition }
 import ./pencil { Choice, printed }
 import ./reader { Reader }
 import ./story { Person, Scene }
@@ -40,7 +40,7 @@ pub fn Commission.is_earned(self, village: Village, reader: Reader) -> Bool {
 }
 
 pub fn Commission.is_earned_by(self, village: Village, book: Edition) -> Bool {
-  @is_earned(village, edition.reader_of(village, book))
+  @is_earned(village, editing.reader_of(village, book))
 }
 
 pub fn Term.tick(self, village: Village, reader: Reader) -> Tick {
@@ -66,10 +66,10 @@ pub proof fn ticks_keep_the_secret(term: Term, one: Village, other: Village, cho
     printed(one, choices[i], i + 1) == printed(other, choices[i], i + 1)
   }
 
-  claim term.tick(one, edition.reader_of(one, choices))
-    == term.tick(other, edition.reader_of(other, choices))
+  claim term.tick(one, editing.reader_of(one, choices))
+    == term.tick(other, editing.reader_of(other, choices))
 
-  edition.no_reading_between_the_lines(one, choices, other, choices)
+  editing.no_reading_between_the_lines(one, choices, other, choices)
 }
 
 // Whether the term holds of the reader as they are now.

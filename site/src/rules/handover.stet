@@ -1,6 +1,6 @@
 // What a new narrator picks up from the chapter before. It's no part of an Account, so it can't be
 // struck or drawn, and never reaches the reader.
-import ./edition
+import ./editing
 import ./narration
 import ./pencil { Choice, printed }
 import ./story { Account, Chapter, Scene, Source }
@@ -52,7 +52,7 @@ pub fn handover_after(village: Village, earlier: [Choice], choice: Choice) -> Ha
   }
 
   // It's never news to the reader, so it can't spoil a surprise.
-  claim if result is some(handover) { edition.reader_of(village, earlier).knows(handover.scene) }
+  claim if result is some(handover) { editing.reader_of(village, earlier).knows(handover.scene) }
 
   previous = try earlier.last()
   if previous.narrator == choice.narrator { return none }

@@ -1,4 +1,4 @@
-import ./edition { unmarked }
+import ./editing { unmarked }
 import ./pencil { Mark }
 import ./story { Kind, Person }
 import ./village { Number }

@@ -1,7 +1,7 @@
 // Reads every unmarked edition of a village, so that the page never offers a commission that can't
 // be earned, and can give advice on one that can.
 import ./commission { Commission }
-import ./edition { Narrators }
+import ./editing { Narrators }
 import ./pencil { Choice, printed }
 import ./reader { Reader }
 import ./story { Account, Chapter, Person }

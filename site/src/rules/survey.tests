@@ -9,7 +9,7 @@ test "the count agrees with reading each edition from the start" {
   var ways = 0
   for code in 0..15_625 {
     narrators = List.filled_by(6, i => Person.all[code / 5.pow(i) % 5])
-    opinion = edition.reader_of(village, edition.unmarked(narrators)).opinion()
+    opinion = editing.reader_of(village, editing.unmarked(narrators)).opinion()
     if opinion.suspect() == :builder and opinion.side() == :builder { ways += 1 }
   }
 
@@ -20,13 +20,13 @@ test "following the advice earns any commission in six steps, even after a bad s
   village = Village(each(1, 2, 5))
   survey = Survey(village)
   for commission in Commission.all {
-    var chosen = edition.unmarked([:reeve, :reeve, :reeve])
+    var chosen = editing.unmarked([:reeve, :reeve, :reeve])
     for _ in 0..6 {
       advice = survey.advice(commission, chosen) else break
-      chosen = edition.cast(chosen, advice.chapter, advice.narrator)
+      chosen = editing.cast(chosen, advice.chapter, advice.narrator)
     }
 
-    expect commission.is_earned(village, edition.reader_of(village, chosen))
+    expect commission.is_earned(village, editing.reader_of(village, chosen))
     expect survey.advice(commission, chosen) is none
   }
 }
@@ -38,17 +38,17 @@ test "there's no advice on a commission that can't be earned" {
 
 test "with marks, the count and the advice are of the editions that keep them" {
   village = Village(1)
-  var book = edition.unmarked([:builder, :builder, :builder, :builder])
+  var book = editing.unmarked([:builder, :builder, :builder, :builder])
   book[2].mark = pencil.Mark { position: 2 }
   book[3].mark = pencil.Mark { position: 0, about: :reeve }
   survey = Survey(village, marked_as: book)
   readers = List.filled_by(625, code => {
     var other = copy book
     for i, chapter in [1, 2, 5, 6] {
-      other = edition.cast(other, chapter, Person.all[code / 5.pow(i) % 5])
+      other = editing.cast(other, chapter, Person.all[code / 5.pow(i) % 5])
     }
 
-    edition.reader_of(village, other)
+    editing.reader_of(village, other)
   })
 
   for commission in Commission.all {
@@ -58,7 +58,7 @@ test "with marks, the count and the advice are of the editions that keep them" {
     var chosen = copy book
     for _ in 0..4 {
       advice = survey.advice(commission, chosen) else break
-      chosen = edition.cast(chosen, advice.chapter, advice.narrator)
+      chosen = editing.cast(chosen, advice.chapter, advice.narrator)
     }
 
     expect chosen[2..4] == book[2..] and commission.is_earned_by(village, chosen) == (ways > 0)

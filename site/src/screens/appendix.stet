@@ -1,6 +1,6 @@
 // What follows the review: the player's own edition, or the truth.
 import widgets/tabs
-import ../rules/edition { Edition }
+import ../rules/editing { Edition }
 import ../rules/reader { Reader }
 import ../rules/village { Village }
 import ./chronicle { Chronicle }

@@ -1,7 +1,7 @@
 // The editor's corner of the margin, with this chapter's mark and how many are left. It's no part
 // of the chapter's text, so the finished edition can't show what was struck.
 import icons { Icon }
-import ../rules/edition { Edition }
+import ../rules/editing { Edition }
 import ../rules/narration { narrate }
 import ../rules/pencil { Choice }
 import ../rules/story { Account, Chapter }
@@ -32,14 +32,14 @@ pub view BluePencil(
   }
 
   fn press() {
-    if choice.mark is none { @opened_on = book } else { on.revise(edition.rub_out(book, chapter)) }
+    if choice.mark is none { @opened_on = book } else { on.revise(editing.rub_out(book, chapter)) }
   }
 
   <section class="blue-pencil" class.on-draft={not @is_told} aria-label="Blue pencil">
     <div role="status">
       <p class="marks-left">
         <Icon name={icons.pencil}/>
-        <b>"{edition.marks_left(book).with_noun("mark", "marks")} left"</b>
+        <b>"{editing.marks_left(book).with_noun("mark", "marks")} left"</b>
       </p>
       <p id="pencil-note">
         if choice.mark is some(mark) {
@@ -73,11 +73,11 @@ pub view BluePencil(
   if @opened_on == book {
     <Marking
       village={village}
-      reader={edition.reader_of(village, book[..chapter - 1])}
+      reader={editing.reader_of(village, book[..chapter - 1])}
       draft={@draft}
       on.mark={
         @opened_on = none
-        on.revise(edition.with_mark(book, village, chapter, value))
+        on.revise(editing.with_mark(book, village, chapter, value))
       }
       on.close={@opened_on = none}
     />
@@ -86,7 +86,7 @@ pub view BluePencil(
 
 fn reason_not_to_mark(book: Edition, draft: Account) -> Text? {
   if not pencil.can_strike(draft, 0) { return "A chapter’s only passage can’t be struck." }
-  if edition.marks_left(book) > 0 { return none }
+  if editing.marks_left(book) > 0 { return none }
 
   var marked = List<Text>()
   for i, choice in book {

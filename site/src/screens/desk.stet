@@ -4,7 +4,7 @@ import widgets/tabs
 import ../art/banks { Banks }
 import ../art/plate { Plate }
 import ../place { Place }
-import ../rules/edition { Edition }
+import ../rules/editing { Edition }
 import ../rules/handover { handover_after }
 import ../rules/pencil { Choice, printed }
 import ../rules/story { Chapter, Person }
@@ -33,7 +33,7 @@ pub view Desk(village: Village, here: Place, chapter: Chapter) {
 
   // On turning back, the reader is shown as they were then, with no word of the later chapters.
   live reader =
-    edition.reader_of(village, here.edition[..if @is_read { chapter } else { chapter - 1 }])
+    editing.reader_of(village, here.edition[..if @is_read { chapter } else { chapter - 1 }])
 
   fn revise(book: Edition) {
     if here.commission is some(commission) { shelf.keep(village, commission, here.edition, book) }
@@ -41,7 +41,7 @@ pub view Desk(village: Village, here: Place, chapter: Chapter) {
     @picked = none
   }
 
-  fn give() { revise(edition.cast(here.edition, chapter, @narrator)) }
+  fn give() { revise(editing.cast(here.edition, chapter, @narrator)) }
 
   <div class="spread">
     <div class="left-page">

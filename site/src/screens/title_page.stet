@@ -3,7 +3,7 @@ import ../art/people { Portrait }
 import ../art/plate { Frontispiece }
 import ../place { Place }
 import ../rules/commission { Commission }
-import ../rules/edition { Edition }
+import ../rules/editing { Edition }
 import ../rules/story { Person }
 import ../rules/survey { Survey, edition_count }
 import ../rules/village { Number, Village }

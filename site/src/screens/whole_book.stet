@@ -2,7 +2,7 @@
 import browser
 import widgets/toasts
 import ../art/plate { Plate }
-import ../rules/edition { Edition }
+import ../rules/editing { Edition }
 import ../rules/handover { handover_after }
 import ../rules/pencil { printed }
 import ../rules/reader { Reader }

@@ -1,6 +1,6 @@
 // How the publisher words each commission. None of this names the culprit.
 import ../rules/commission { Commission, Term }
-import ../rules/edition
+import ../rules/editing
 import ../rules/pencil { Choice }
 import ../rules/survey { Survey }
 
@@ -45,7 +45,7 @@ pub table difficulty(ways: Int) -> Str {
 
 // Such as "2 marks", or none for an unmarked book.
 pub fn marks_in(book: [Choice]) -> Text? {
-  count = edition.mark_count(book)
+  count = editing.mark_count(book)
   if count == 0 { none } else { count.with_noun("mark", "marks") }
 }
 

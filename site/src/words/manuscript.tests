@@ -1,4 +1,4 @@
-import ../rules/edition { reader_of }
+import ../rules/editing { reader_of }
 import ../rules/handover { handover_after }
 import ../rules/narration { narrate }
 import ../rules/pencil { Choice, printed }

@@ -1,4 +1,4 @@
-import ../rules/edition { reader_of, unmarked }
+import ../rules/editing { reader_of, unmarked }
 import ../rules/pencil { Choice }
 import ../rules/story { Account, Kind, Passage, Scene, Source }
 import ../rules/village { Number, Village }

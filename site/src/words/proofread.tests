@@ -8,7 +8,7 @@
 // - Does the note or the gist have a fact that one of the two tellings lacks?
 import ../art/staging
 import ../fingerprints { fingerprint }
-import ../rules/edition { reader_of, unmarked }
+import ../rules/editing { reader_of, unmarked }
 import ../rules/story { Kind, Person, Scene }
 import ../rules/village { Village }
 import ./marginalia

@@ -1,4 +1,4 @@
-import ../rules/edition { reader_of, unmarked }
+import ../rules/editing { reader_of, unmarked }
 import ../rules/pencil { Choice }
 import ../rules/story { Kind, Scene }
 import ../rules/village { Number, Village }
