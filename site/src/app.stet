@@ -26,23 +26,24 @@ live here = Place.parse(
 
 // The village follows only its number, so no choice of narrator can reach what happened there.
 live number = @here.number
-live history = Village(@number)
-live reader = editing.reader_of(@history, @here.edition)
+live village = Village(@number)
+live reader = editing.reader_of(@village, @here.edition)
 
 // This takes about a third of a second, so only the title page and a hint ask for it.
-live editions = Survey(@history)
+live unmarked_survey = Survey(@village)
 
 // Only a toast with a button goes when its caller is stopped. So a hint has a blank one, which
 // style.css hides.
 action show_hint(commission: Commission) {
   restart if running
 
-  book = @here.edition
-  survey = if editing.mark_count(book) == 0 { @editions } else { Survey(@history, marked_as: book) }
-  _ = await toasts.show_with_button(briefs.hint(commission, book, survey), "", duration: 8s)
+  edition = @here.edition
+  is_marked = editing.mark_count(edition) > 0
+  survey = if is_marked { Survey(@village, marked_as: edition) } else { @unmarked_survey }
+  _ = await toasts.show_with_button(briefs.hint(commission, edition, survey), "", duration: 8s)
 }
 
-// A hint is about the whole book, whichever page is open.
+// A hint is about the whole edition, whichever page is open.
 task withdraw_hint {
   restart on @number, @here.commission, @here.edition
 
@@ -55,17 +56,17 @@ view Page() {
       <Contents here={@here}/>
       <Brief
         commission={commission}
-        village={@history}
+        village={@village}
         reader={@reader}
         on.hint={show_hint(commission)}
       />
       if Chapter.of(@here.page) is some(chapter) {
-        <Desk key={chapter} village={@history} here={@here} chapter={chapter}/>
+        <Desk key={chapter} village={@village} here={@here} chapter={chapter}/>
       } else {
-        <Ending village={@history} commission={commission} reader={@reader} here={@here}/>
+        <Ending village={@village} commission={commission} reader={@reader} here={@here}/>
       }
     } else {
-      <TitlePage village={@history} survey={@editions}/>
+      <TitlePage village={@village} survey={@unmarked_survey}/>
     }
     <toasts.ToastList/>
   </main>

@@ -109,7 +109,7 @@ test "the finished edition and its download have the same two handovers, and the
   expect tab.texts(css(".book-title")) == ["Bess’s Side"]
 }
 
-// Bess's second chapter ends with the same passage in each of these books.
+// Bess's second chapter ends with the same passage in each of these editions.
 fn height_of_last_passage(told: Str, marks: Str, width: Int) -> F64 {
   tab = open_book(told, 2, marks: marks)
   tab.resize(width, 800)

@@ -130,7 +130,7 @@ fn make(tab: BrowserTab, edit history: History, move: Move, which: Int) {
 }
 
 // The address has the village, the commission, the narrators and the marks, and then the page.
-fn book_in(tab: BrowserTab) -> Text { tab.address().cut_text("&page=").0 }
+fn edition_in(tab: BrowserTab) -> Text { tab.address().cut_text("&page=").0 }
 
 // What someone who had just opened this address would be told.
 fn fresh_hint(address: Str) -> Text {
@@ -153,11 +153,11 @@ test "the only hint is the last one asked for, for eight seconds or until the bo
       expect hints(tab) == shown
     }
 
-    book = book_in(tab)
+    edition = edition_in(tab)
     move = Move.all[rng.below(Move.all.size)]
     make(tab, edit history, move, rng.below(210))
     if move == :pause { age += 5s }
-    if book_in(tab) != book or age >= 8s { shown = [] }
+    if edition_in(tab) != edition or age >= 8s { shown = [] }
     expect hints(tab) == shown
   }
 }

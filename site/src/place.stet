@@ -44,13 +44,13 @@ fn parse_narrators(told: Str) -> Narrators {
 
 // Makes the marks in text such as "33.41r", from the left, and skips any that can't be made.
 pub fn parse_marks(marks: Str, village: Village, narrators: Narrators) -> Edition {
-  var book = editing.unmarked(narrators)
+  var edition = editing.unmarked(narrators)
   for entry in marks.split('.') {
     (chapter, mark) = parse_mark(entry) else continue
-    book = editing.with_mark(book, village, chapter, mark)
+    edition = editing.with_mark(edition, village, chapter, mark)
   }
 
-  book
+  edition
 }
 
 // An entry has the chapter, the passage's number and, for a question, whom it's about.
@@ -62,9 +62,9 @@ fn parse_mark(entry: [u8]) -> (Chapter, Mark)? {
   (chapter, Mark { position: try Position.of(passage - 1), about })
 }
 
-pub fn write_marks(book: Edition) -> Text {
+pub fn write_marks(edition: Edition) -> Text {
   var entries = List<Text>()
-  for i, choice in book {
+  for i, choice in edition {
     mark = choice.mark else continue
     entries.push("{i + 1}{mark.position + 1}{mark.about.map(initial) else ""}")
   }

@@ -63,15 +63,15 @@ test "a link leads back to the marks that it was made from" (
   narrators: Narrators,
   marks: List<(Chapter, Mark)>,
 ) {
-  var book = unmarked(narrators)
+  var edition = unmarked(narrators)
   for (chapter, mark) in marks {
-    book = editing.with_mark(book, Village(number), chapter, mark)
+    edition = editing.with_mark(edition, Village(number), chapter, mark)
   }
 
-  place = Place { number, commission: :mercy, edition: book }
+  place = Place { number, commission: :mercy, edition: edition }
   link = "{place.href()}"
   query = Map.of(link.split('&').list(), part => ("{part.cut('=').0}", "{part.cut('=').1 else ""}"))
-  expect query.has("marks") == (editing.mark_count(book) > 0)
+  expect query.has("marks") == (editing.mark_count(edition) > 0)
   expect Place.parse("{number}", "mercy", query["told"], "1", marks: query.get("marks") else "")
     == place
 }

@@ -92,6 +92,7 @@ pub fn store_saves(tab: BrowserTab, commissions: [Commission], save: Save, villa
 // The narrators for letters such as "bbfr".
 pub fn narrators(told: Str) -> List<Person> {
   told.bytes.map(letter => {
-    Person.all.first_where(person => person.name[0] == letter) else panic("nobody is {Char(letter)}")
+    Person.all.first_where(person => person.name[0] == letter)
+      else panic("nobody is {Char(letter)}")
   })
 }

@@ -18,7 +18,7 @@ with test_tabs
 // A chapter's heading and its opening come before its first passage.
 fn line_of(position: Int) -> Text { ".chapter > .line:nth-child({position + 3})" }
 
-// The handover that this choice would have, in a chapter of the book at such an address.
+// The handover that this choice would have, in a chapter of the edition at such an address.
 fn handover_in(number: Int, told: Str, chapter: Int, choice: Choice, marks: Str = "") -> Handover? {
   here = Place.parse("{number}", "", told, "", marks: marks)
   handover_after(Village(here.number), here.edition[..chapter - 1], choice)
@@ -162,7 +162,7 @@ test "a surprise stands beside each revelation's first printing, on the desk and
 
   expect tab.texts(css(".chapter > .line")) == lines
 
-  // Each of these books does repeat a revelation.
+  // Each of these editions does repeat a revelation.
   revelations = printed.filter(scene => scene.kind.is_revelation)
   expect Set.of(revelations).size < revelations.size
 }

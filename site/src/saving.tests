@@ -98,7 +98,7 @@ test "a bookmark opens its book, even if no unmarked edition earns the commissio
     tab.reload()
   }
 
-  // Once the book is finished, the card closes again.
+  // Once the edition is finished, the card closes again.
   tab.click(card)
   tab.click("The Arch")
   recast(tab, :reeve)
@@ -115,8 +115,8 @@ test "a bookmark opens its book, even if no unmarked edition earns the commissio
   expect tab.address() == "/?village=3&commission=truth&told=bbrmbm&marks=41&page=7"
 }
 
-// A book of this many chapters, by any narrators and with any marks.
-fn any_book(edit rng: random.Rng, village: Int, commission: Commission, chapters: Int) -> Place {
+// The end of an edition of this many chapters, by any narrators and with any marks.
+fn any_place(edit rng: random.Rng, village: Int, commission: Commission, chapters: Int) -> Place {
   var told = "", marks = ""
   for chapter in 1..=chapters {
     told.add(Person.all[rng.below(5)].name.first_bytes(1))
@@ -134,8 +134,8 @@ test "every saved book on the title page opens from it, whether or not its commi
   for commission in Commission.all {
     card = css(".offer", showing: briefs.title(commission))
     for chapters in 0..story.chapter_count {
-      half_told = any_book(edit rng, village, commission, chapters)
-      finished = any_book(edit rng, village, commission, story.chapter_count)
+      half_told = any_place(edit rng, village, commission, chapters)
+      finished = any_place(edit rng, village, commission, story.chapter_count)
       save = Save {
         unfinished: half_told.edition.map(choice => choice.narrator),
         finished: finished.edition.map(choice => choice.narrator),

@@ -1,4 +1,4 @@
-// What this browser remembers of each commission: whether it was earned, the last book left half
+// What this browser remembers of each commission: whether it was earned, the last edition left half
 // told, the last one finished, and the last one that earned it with the fewest marks.
 import json { Json }
 import storage
@@ -15,34 +15,34 @@ pub data Progress {
   winner: Edition = [],
 }
 
-// Whether the book wins, and the one that it would replace isn't a winner with fewer marks.
-fn displaces(book: Edition, held: Edition, village: Village, commission: Commission) -> Bool {
-  commission.is_earned_by(village, book)
-    and (mark_count(book) <= mark_count(held) or not commission.is_earned_by(village, held))
+// Whether the edition wins, and the one that it would replace isn't a winner with fewer marks.
+fn displaces(edition: Edition, held: Edition, village: Village, commission: Commission) -> Bool {
+  commission.is_earned_by(village, edition)
+    and (mark_count(edition) <= mark_count(held) or not commission.is_earned_by(village, held))
 }
 
-// A save from an earlier release has no winner, but its finished book may be one.
+// A save from an earlier release has no winner, but its finished edition may be one.
 fn Progress.best_winner(self, village: Village, commission: Commission) -> Edition {
   if displaces(@finished, @winner, village, commission) { @finished } else { @winner }
 }
 
-// The books that the title page links to: the winner, and the last one finished if that's another.
+// What the title page links to: the winner, and the last edition finished if that's another.
 fn Progress.editions(self, village: Village, commission: Commission) -> List<Edition> {
   claim every later in 0..result.size { not result[..later].has(result[later]) }
   claim @finished.is_empty() or result.has(@finished)
 
-  var books = List<Edition>()
+  var listed = List<Edition>()
   winner = @best_winner(village, commission)
-  if not winner.is_empty() { books.push(winner) }
-  if not @finished.is_empty() and @finished != winner { books.push(@finished) }
-  books
+  if not winner.is_empty() { listed.push(winner) }
+  if not @finished.is_empty() and @finished != winner { listed.push(@finished) }
+  listed
 }
 
 spec fn Progress.first_winner(self, village: Village, commission: Commission) -> Edition? {
-  @editions(village, commission).first_where(book => commission.is_earned_by(village, book))
+  @editions(village, commission).first_where(edition => commission.is_earned_by(village, edition))
 }
 
-// If any listed book wins, the best winner does, and it comes first.
+// If any listed edition wins, the best winner does, and it comes first.
 proof fn best_comes_first(progress: Progress, village: Village, commission: Commission) {
   spec best = progress.best_winner(village, commission)
   claim if commission.is_earned_by(village, best) {
@@ -51,9 +51,9 @@ proof fn best_comes_first(progress: Progress, village: Village, commission: Comm
     progress.first_winner(village, commission) is none
   }
 
-  claim every book in progress.editions(village, commission) {
-    if commission.is_earned_by(village, book) {
-      commission.is_earned_by(village, best) and mark_count(best) <= mark_count(book)
+  claim every edition in progress.editions(village, commission) {
+    if commission.is_earned_by(village, edition) {
+      commission.is_earned_by(village, best) and mark_count(best) <= mark_count(edition)
     }
   }
 }
@@ -70,11 +70,11 @@ fn Progress.record(
   claim if after.size < story.chapter_count { @unfinished == after } else { @finished == after }
   claim @is_earned == (old @is_earned or wins)
 
-  // A winning book goes on the title page, by itself unless a winner with fewer marks is there.
+  // A winning edition goes on the title page, by itself unless a winner with fewer marks is there.
   spec held = (old self).first_winner(village, commission)
   claim if wins {
-    if held is some(book) and mark_count(book) < mark_count(after) {
-      @editions(village, commission) == [book, after]
+    if held is some(edition) and mark_count(edition) < mark_count(after) {
+      @editions(village, commission) == [edition, after]
     } else {
       @editions(village, commission) == [after]
     }
@@ -84,13 +84,13 @@ fn Progress.record(
   claim if not wins { @first_winner(village, commission) == held }
 
   // Nobody loses their cleanest win by trying out the pencil.
-  claim every book in (old self).editions(village, commission) {
-    if commission.is_earned_by(village, book) {
-      @first_winner(village, commission) is some(kept) and mark_count(kept) <= mark_count(book)
+  claim every edition in (old self).editions(village, commission) {
+    if commission.is_earned_by(village, edition) {
+      @first_winner(village, commission) is some(kept) and mark_count(kept) <= mark_count(edition)
     }
   }
 
-  // A half-told book never displaces a finished one, nor a finished book some other half-told one.
+  // A half-told edition never displaces a finished one, nor a finished one some other bookmark.
   claim if after.size < story.chapter_count { @finished == old @finished }
   claim if after.size == story.chapter_count and old @unfinished != before {
     @unfinished == old @unfinished
@@ -113,7 +113,7 @@ fn Progress.record(
 
 // Progress as it's stored. The marks are written as in an address, and have fields of their own so
 // that a tab with an earlier release can still read the rest.
-data Saved {
+data Save {
   is_earned: Bool = false,
   unfinished: Narrators = [],
   finished: Narrators = [],
@@ -123,8 +123,8 @@ data Saved {
   winner_marks: Text = "",
 }
 
-fn Saved.of(progress: Progress) -> Saved {
-  Saved {
+fn Save.of(progress: Progress) -> Save {
+  Save {
     is_earned: progress.is_earned,
     unfinished: progress.unfinished.map(choice => choice.narrator),
     finished: progress.finished.map(choice => choice.narrator),
@@ -135,7 +135,7 @@ fn Saved.of(progress: Progress) -> Saved {
   }
 }
 
-fn Saved.progress(self, village: Village) -> Progress {
+fn Save.progress(self, village: Village) -> Progress {
   Progress {
     is_earned: @is_earned,
     unfinished: parse_marks(@unfinished_marks, village, @unfinished),
@@ -144,27 +144,27 @@ fn Saved.progress(self, village: Village) -> Progress {
   }
 }
 
-data Shelf { books: Map<Text, Saved> = Map() }
-Shelf is Json
+data Shelf { saves: Map<Text, Save> = Map() }
+Shelf is Json { saves as "books" }
 
-live saved = storage.slot("shelf", Shelf {})
+live slot = storage.slot("shelf", Shelf {})
 
-fn label(number: Number, commission: Commission) -> Text { "{number}/{commission.name}" }
+fn key_for(number: Number, commission: Commission) -> Text { "{number}/{commission.name}" }
 
 pub fn progress(village: Village, commission: Commission) -> Progress {
-  (@saved.value.books.get(label(village.number, commission)) else Saved {}).progress(village)
+  (@slot.value.saves.get(key_for(village.number, commission)) else Save {}).progress(village)
 }
 
 pub fn editions(village: Village, commission: Commission) -> List<Edition> {
   progress(village, commission).editions(village, commission)
 }
 
-// This is called only when the player changes a book, so opening a friend's link earns nothing.
+// This is called only when the player changes an edition, so opening a friend's link earns nothing.
 pub fn keep(village: Village, commission: Commission, before: Edition, after: Edition) {
-  book = label(village.number, commission)
-  @saved.change(shelf => {
-    var latest = (shelf.books.get(book) else Saved {}).progress(village)
+  key = key_for(village.number, commission)
+  @slot.change(shelf => {
+    var latest = (shelf.saves.get(key) else Save {}).progress(village)
     latest.record(village, commission, before, after)
-    shelf.books[book] = Saved.of(latest)
+    shelf.saves[key] = Save.of(latest)
   })
 }

@@ -37,16 +37,16 @@ test "whatever is saved, the last winner with the fewest marks is listed, then t
 ) {
   village = Village(1)
   for commission in [Commission.mercy, :truth] {
-    var stored = Saved {}, finished = List<Sample>()
+    var stored = Save {}, finished = List<Sample>()
     if old_save is some(sample) and sample.is_finished() {
-      stored = Saved.of(Progress { finished: sample.edition() })
+      stored = Save.of(Progress { finished: sample.edition() })
       finished.push(sample)
     }
 
     for sample in changes {
       var progress = stored.progress(village)
       progress.record(village, commission, [], sample.edition())
-      stored = Saved.of(progress)
+      stored = Save.of(progress)
       if sample.is_finished() { finished.push(sample) }
       expect stored.progress(village) == progress
       expect progress.editions(village, commission) == would_list(finished, commission)

@@ -105,8 +105,8 @@ test "the chart leaves the open book inside a 1280 by 800 window" {
   tab.resize(1280, 800)
   expect page_height(tab) <= 800.0
   tab.visit("/?village=7&commission=twist&told=gmrfbb&page=7")
-  book = tab.bounding_box(css("main > .spread"))
-  expect book.y + book.height <= 800.0
+  spread = tab.bounding_box(css("main > .spread"))
+  expect spread.y + spread.height <= 800.0
 }
 
 test "the pencil and a struck gist add nothing to the height of the open book" {
@@ -166,7 +166,7 @@ const windows = [
   (992, 576), (993, 576), (1280, 800),
 ]
 
-// A commission's terms push the book down. Aldous has the longest name, and the books are such that
+// A commission's terms push the book down. Aldous has the longest name, and in these editions
 // he may tell the chapter, tell it instead, and have told it.
 test "in any window, both buttons at the foot are on the screen, whatever they say" {
   set_time_limit(120s)

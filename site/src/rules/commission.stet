@@ -39,12 +39,12 @@ pub fn Commission.is_earned(self, village: Village, reader: Reader) -> Bool {
     and @terms(village).all(term => term.is_met(village, reader))
 }
 
-pub fn Commission.is_earned_by(self, village: Village, book: Edition) -> Bool {
-  @is_earned(village, editing.reader_of(village, book))
+pub fn Commission.is_earned_by(self, village: Village, edition: Edition) -> Bool {
+  @is_earned(village, editing.reader_of(village, edition))
 }
 
 pub fn Term.tick(self, village: Village, reader: Reader) -> Tick {
-  // Just two terms wait, and only until the book is finished.
+  // Just two terms wait, and only until the edition is finished.
   claim (result == :undecided)
     == (self is :blames_the_culprit | :misled_until_the_inquest and reader.narrators.size < 6)
   claim result == :undecided or (result == :met) == @is_met(village, reader)
@@ -58,18 +58,18 @@ pub fn Term.tick(self, village: Village, reader: Reader) -> Tick {
   if @is_met(village, reader) { :met } else { :unmet }
 }
 
-// Until a book is finished, its ticks say nothing that its chapters haven't: two villages whose
+// Until an edition is finished, its ticks say nothing that its chapters haven't: two villages whose
 // chapters read alike get the same tick for a term, whoever is really to blame in each.
-pub proof fn ticks_keep_the_secret(term: Term, one: Village, other: Village, choices: [Choice]) {
-  require choices.size < story.chapter_count
-  require every i in 0..choices.size {
-    printed(one, choices[i], i + 1) == printed(other, choices[i], i + 1)
+pub proof fn ticks_keep_the_secret(term: Term, one: Village, other: Village, edition: [Choice]) {
+  require edition.size < story.chapter_count
+  require every i in 0..edition.size {
+    printed(one, edition[i], i + 1) == printed(other, edition[i], i + 1)
   }
 
-  claim term.tick(one, editing.reader_of(one, choices))
-    == term.tick(other, editing.reader_of(other, choices))
+  claim term.tick(one, editing.reader_of(one, edition))
+    == term.tick(other, editing.reader_of(other, edition))
 
-  editing.no_reading_between_the_lines(one, choices, other, choices)
+  editing.no_reading_between_the_lines(one, edition, other, edition)
 }
 
 // Whether the term holds of the reader as they are now.

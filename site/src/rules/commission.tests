@@ -2,11 +2,11 @@ import ./story { Account, Kind, Passage }
 
 // In the first village, the ferryman is the culprit.
 fn holds(term: Term, chapters: [(Person, Kind)]) -> Bool {
-  term.is_met(Village(1), reader_of(chapters))
+  term.is_met(Village(1), reader_told(chapters))
 }
 
 // The goose girl narrates throughout, with one scene to a chapter.
-fn reader_of(chapters: [(Person, Kind)]) -> Reader {
+fn reader_told(chapters: [(Person, Kind)]) -> Reader {
   var reader = Reader()
   for i, (actor, kind) in chapters {
     passage = Passage {
@@ -28,7 +28,7 @@ test "a twist needs a wrong guess after five chapters, and the cause in the sixt
   expect not holds(:misled_until_the_inquest, misled[..4])
   expect not holds(:misled_until_the_inquest, List.filled(5, (Person.ferryman, Kind.errand)))
   expect not holds(:misled_until_the_inquest, List.filled(5, (Person.reeve, Kind.kindness)))
-  expect Commission.twist.is_earned(Village(1), reader_of(misled + [(:ferryman, :cause)]))
+  expect Commission.twist.is_earned(Village(1), reader_told(misled + [(:ferryman, :cause)]))
   expect not holds(:learns_the_cause_last, List.filled(6, (Person.ferryman, Kind.cause)))
 }
 
@@ -64,8 +64,8 @@ test "a commission isn't earned until the book is finished" {
     (:reeve, :omen),
     (:reeve, :amends),
   ]
-  expect not Commission.mercy.is_earned(Village(1), reader_of(story_so_far[..5]))
-  expect Commission.mercy.is_earned(Village(1), reader_of(story_so_far))
+  expect not Commission.mercy.is_earned(Village(1), reader_told(story_so_far[..5]))
+  expect Commission.mercy.is_earned(Village(1), reader_told(story_so_far))
 }
 
 test "a rumor of the cause spoils a whitewash, but isn't a witness's word" {

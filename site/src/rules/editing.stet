@@ -15,7 +15,7 @@ pub type Narrators = List<Person> where it.size <= story.chapter_count
 
 pub fn unmarked(narrators: [Person]) -> Edition { narrators.map(narrator => Choice { narrator }) }
 
-pub fn mark_count(choices: [Choice]) -> Int { choices.count(choice => choice.mark is not none) }
+pub fn mark_count(edition: [Choice]) -> Int { edition.count(choice => choice.mark is not none) }
 
 pub fn marks_left(edition: Edition) -> Int { marks_allowed - mark_count(edition) }
 
@@ -67,70 +67,70 @@ pub fn rub_out(take edition: Edition, chapter: Chapter) -> Edition {
 }
 
 // Whether the scene is in any of these chapters.
-spec fn is_printed(scene: Scene, village: Village, choices: [Choice]) -> Bool {
-  require choices.size <= story.chapter_count
+spec fn is_printed(scene: Scene, village: Village, edition: [Choice]) -> Bool {
+  require edition.size <= story.chapter_count
 
-  any i in 0..choices.size {
-    any passage in printed(village, choices[i], i + 1).passages { passage.scene == scene }
+  any i in 0..edition.size {
+    any passage in printed(village, edition[i], i + 1).passages { passage.scene == scene }
   }
 }
 
 // The reader who has read these chapters, in order.
-pub fn reader_of(village: Village, choices: [Choice]) -> Reader {
-  require choices.size <= story.chapter_count
-  claim result.narrators == choices.map(choice => choice.narrator)
+pub fn reader_of(village: Village, edition: [Choice]) -> Reader {
+  require edition.size <= story.chapter_count
+  claim result.narrators == edition.map(choice => choice.narrator)
 
   // All that reaches the reader was known, by that chapter, to the chapter's narrator.
   claim every note in result.notes {
-    choices.get(note.chapter - 1)?.narrator == note.narrator
+    edition.get(note.chapter - 1)?.narrator == note.narrator
       and narration.is_honest(note.passage, village, note.narrator, note.chapter)
   }
 
   // The reader gets each chapter whole and in order, so each note stands beside its own passage.
-  claim every i in 0..choices.size {
-    result.notes_on(i + 1).map(note => note.passage) == printed(village, choices[i], i + 1).passages
+  claim every i in 0..edition.size {
+    result.notes_on(i + 1).map(note => note.passage) == printed(village, edition[i], i + 1).passages
   }
 
   // The reader knows all that these chapters print, and nothing else.
-  claim every scene: Scene { result.knows(scene) == is_printed(scene, village, choices) }
+  claim every scene: Scene { result.knows(scene) == is_printed(scene, village, edition) }
 
-  last = choices.last() else return Reader()
-  var reader = reader_of(village, choices[..choices.size - 1])
-  reader.read(printed(village, last, choices.size))
+  last = edition.last() else return Reader()
+  var reader = reader_of(village, edition[..edition.size - 1])
+  reader.read(printed(village, last, edition.size))
   reader
 }
 
 // The notes and opinions on the first chapters are those of a reader who never saw the rest.
-pub proof fn no_reading_ahead(village: Village, choices: [Choice], read: Size) {
-  require read <= choices.size <= story.chapter_count
+pub proof fn no_reading_ahead(village: Village, edition: [Choice], read: Size) {
+  require read <= edition.size <= story.chapter_count
 
-  spec whole = reader_of(village, choices)
-  spec early = reader_of(village, choices[..read])
+  spec whole = reader_of(village, edition)
+  spec early = reader_of(village, edition[..read])
   claim every i in 0..read { whole.opinions[i] == early.opinions[i] }
   claim early.notes.size <= whole.notes.size
   claim every i in 0..early.notes.size { whole.notes[i] == early.notes[i] }
 
-  if read < choices.size { no_reading_ahead(village, choices[..choices.size - 1], read) }
+  if read < edition.size { no_reading_ahead(village, edition[..edition.size - 1], read) }
 }
 
-// What was never printed can't sway the reader: two books whose chapters read alike get the same
+// What was never printed can't sway the reader: two editions whose chapters read alike get the same
 // notes and opinions, whoever is really to blame in each, and whatever was struck from either.
 pub proof fn no_reading_between_the_lines(
   one: Village,
-  choices: [Choice],
+  edition: [Choice],
   other: Village,
-  other_choices: [Choice],
+  other_edition: [Choice],
 ) {
-  require choices.size == other_choices.size <= story.chapter_count
-  require every i in 0..choices.size {
-    printed(one, choices[i], i + 1) == printed(other, other_choices[i], i + 1)
+  require edition.size == other_edition.size <= story.chapter_count
+  require every i in 0..edition.size {
+    printed(one, edition[i], i + 1) == printed(other, other_edition[i], i + 1)
   }
 
-  claim reader_of(one, choices) == reader_of(other, other_choices)
+  claim reader_of(one, edition) == reader_of(other, other_edition)
 
-  if not choices.is_empty() {
-    spec last = choices.size - 1
-    no_reading_between_the_lines(one, choices[..last], other, other_choices[..last])
+  if not edition.is_empty() {
+    spec last = edition.size - 1
+    no_reading_between_the_lines(one, edition[..last], other, other_edition[..last])
   }
 }
 
@@ -138,24 +138,24 @@ pub proof fn no_reading_between_the_lines(
 // earlier chapter prints, and that isn't higher up in this one.
 pub proof fn surprised_by_first_printing(
   village: Village,
-  choices: [Choice],
+  edition: [Choice],
   chapter: Chapter,
   position: Size,
 ) {
-  require chapter <= choices.size <= story.chapter_count
-  require position < printed(village, choices[chapter - 1], chapter).passages.size
+  require chapter <= edition.size <= story.chapter_count
+  require position < printed(village, edition[chapter - 1], chapter).passages.size
 
-  spec passages = printed(village, choices[chapter - 1], chapter).passages
+  spec passages = printed(village, edition[chapter - 1], chapter).passages
   spec scene = passages[position].scene
-  spec reader = reader_of(village, choices)
+  spec reader = reader_of(village, edition)
   claim reader.notes_on(chapter)[position].is_surprise
     == (scene.kind is :burden | :cause | :lapse | :alibi | :cover_up
-      and not is_printed(scene, village, choices[..chapter - 1])
+      and not is_printed(scene, village, edition[..chapter - 1])
       and every above in 0..position { passages[above].scene != scene })
 
-  spec before = reader_of(village, choices[..choices.size - 1])
-  if chapter < choices.size {
-    surprised_by_first_printing(village, choices[..choices.size - 1], chapter, position)
+  spec before = reader_of(village, edition[..edition.size - 1])
+  if chapter < edition.size {
+    surprised_by_first_printing(village, edition[..edition.size - 1], chapter, position)
     prove reader.notes_on(chapter) == before.notes_on(chapter)
   } else {
     prove before.notes_on(chapter).is_empty()

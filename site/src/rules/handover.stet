@@ -18,7 +18,7 @@ spec fn will_do(scene: Scene, village: Village, choice: Choice, chapter: Chapter
     }
 }
 
-// The handover of the chapter that follows the earlier ones, if it's told and marked as chosen.
+// The handover of the chapter that follows the earlier ones, with this narrator and mark.
 pub fn handover_after(village: Village, earlier: [Choice], choice: Choice) -> Handover? {
   require earlier.size < story.chapter_count
 

@@ -4,8 +4,9 @@ import ./story { Kind, Person }
 import ./village { Number }
 
 // What the last of these chapters takes up.
-fn taken_up(number: Number, book: [Choice]) -> (Person, Kind)? {
-  handover = try handover_after(Village(number), book[..book.size - 1], book[book.size - 1])
+fn taken_up(number: Number, edition: [Choice]) -> (Person, Kind)? {
+  handover =
+    try handover_after(Village(number), edition[..edition.size - 1], edition[edition.size - 1])
   (handover.scene.actor, handover.scene.kind)
 }
 
@@ -41,24 +42,24 @@ test "a passage won't do if it's a friend's guilt or an enemy's alibi, and the o
 }
 
 test "a handover follows the marks in the chapter before" {
-  var book = unmarked([:girl, :girl, :miller])
-  expect taken_up(1, book) == (:builder, :burden)
-  book[1].mark = Mark { position: 2 }
-  expect taken_up(1, book) == (:girl, :omen)
-  book[1].mark = Mark { position: 2, about: :reeve }
-  expect taken_up(1, book) == (:reeve, :omen)
+  var edition = unmarked([:girl, :girl, :miller])
+  expect taken_up(1, edition) == (:builder, :burden)
+  edition[1].mark = Mark { position: 2 }
+  expect taken_up(1, edition) == (:girl, :omen)
+  edition[1].mark = Mark { position: 2, about: :reeve }
+  expect taken_up(1, edition) == (:reeve, :omen)
 }
 
 test "a handover goes by what its own chapter prints, and not by the unmarked draft" {
-  var book = unmarked([:ferryman, :girl])
+  var edition = unmarked([:ferryman, :girl])
 
   // With Nell's own telling of the midwife cut, Jory's is still there to take up.
-  book[1].mark = Mark { position: 0 }
-  expect taken_up(1, book) == (:ferryman, :kindness)
+  edition[1].mark = Mark { position: 0 }
+  expect taken_up(1, edition) == (:ferryman, :kindness)
 
   // Asked about Maren, she tells of the flood mark herself.
-  book[1].mark = Mark { position: 1, about: :builder }
-  expect taken_up(1, book) is none
+  edition[1].mark = Mark { position: 1, about: :builder }
+  expect taken_up(1, edition) is none
 }
 
 // A slow model of how the narrator knows of a scene that they're willing to speak of.
@@ -75,11 +76,11 @@ fn would_cite(scene: Scene, village: Village, narrator: Person, chapter: Chapter
 
 test "every handover of a marked book is the one that a slow model finds" (
   number: Number,
-  book: [Choice; 6],
+  edition: [Choice; 6],
 ) {
   village = Village(number)
   for chapter in 2..=6 {
-    (previous, choice) = (book[chapter - 2], book[chapter - 1])
+    (previous, choice) = (edition[chapter - 2], edition[chapter - 1])
     own = printed(village, choice, chapter).passages.map(passage => passage.scene)
     var expected: Handover? = none
     for passage in printed(village, previous, chapter - 1).passages.reversed() {
@@ -91,6 +92,6 @@ test "every handover of a marked book is the one that a slow model finds" (
       break
     }
 
-    expect handover_after(village, book[..chapter - 1], choice) == expected
+    expect handover_after(village, edition[..chapter - 1], choice) == expected
   }
 }

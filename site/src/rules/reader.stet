@@ -34,7 +34,7 @@ pub type Reader {
 
 pub fn Reader.new() -> Reader { Reader { narrators: [], notes: [], opinions: [] } }
 
-// However a book is told, nobody gets two gasps out of one secret.
+// However the story is told, nobody gets two gasps out of one secret.
 pub proof fn never_surprised_twice(reader: Reader, first: Size, second: Size) {
   require first < second < reader.notes.size
   claim if reader.notes[first].is_surprise and reader.notes[second].is_surprise {

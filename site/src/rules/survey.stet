@@ -13,9 +13,9 @@ pub data Advice { chapter: Chapter, narrator: Person }
 
 pub type Survey { winners: Map<Commission, List<Narrators>> }
 
-// It reads the editions that have this book's marks, under the same narrators, and no other marks.
+// It reads the editions that have just the marks of `marked_as`, under the same narrators.
 pub fn Survey.new(village: Village, marked_as: [Choice] = []) -> Survey {
-  drafts = List.filled_by(story.chapter_count, i => {
+  drafts_by_chapter = List.filled_by(story.chapter_count, i => {
     if marked_as.get(i) is some(choice) and choice.mark is not none {
       [printed(village, choice, i + 1)]
     } else {
@@ -24,18 +24,17 @@ pub fn Survey.new(village: Village, marked_as: [Choice] = []) -> Survey {
   })
 
   var survey = Survey { winners: Map() }
-  survey.explore(village, Reader(), drafts)
+  survey.explore(village, Reader(), drafts_by_chapter)
   survey
 }
 
-// Tries each way to finish the reader's book. `drafts` has the choices for each chapter that's
-// left.
-fn Survey.explore(edit self, village: Village, reader: Reader, drafts: [List<Account>]) {
-  choices = drafts.first() else return @record(village, reader)
-  for account in choices {
+// Gives the reader each way to tell the chapters that are left.
+fn Survey.explore(edit self, village: Village, reader: Reader, drafts_by_chapter: [List<Account>]) {
+  drafts = drafts_by_chapter.first() else return @record(village, reader)
+  for draft in drafts {
     var further = copy reader
-    further.read(account)
-    @explore(village, further, drafts[1..])
+    further.read(draft)
+    @explore(village, further, drafts_by_chapter[1..])
   }
 }
 
@@ -51,18 +50,18 @@ pub fn Survey.ways_to_earn(self, commission: Commission) -> Int {
   @winners.get(commission)?.size else 0
 }
 
-// The first step toward a winning edition that keeps as many of the chosen narrators as any does.
+// The first step toward a winner that keeps as many of this edition's narrators as any does.
 // Returns none if the edition has won already, or if none can.
-pub fn Survey.advice(self, commission: Commission, chosen: [Choice]) -> Advice? {
+pub fn Survey.advice(self, commission: Commission, edition: [Choice]) -> Advice? {
   winners = try @winners.get(commission)
-  nearest = try winners.min_by(winner => steps_to(winner, chosen).size)
-  steps_to(nearest, chosen).first()
+  nearest = try winners.min_by(winner => steps_to(winner, edition).size)
+  steps_to(nearest, edition).first()
 }
 
-fn steps_to(winner: Narrators, chosen: [Choice]) -> List<Advice> {
+fn steps_to(winner: Narrators, edition: [Choice]) -> List<Advice> {
   var steps = List<Advice>()
   for i, narrator in winner {
-    if chosen.get(i)?.narrator != narrator { steps.push(Advice { chapter: i + 1, narrator }) }
+    if edition.get(i)?.narrator != narrator { steps.push(Advice { chapter: i + 1, narrator }) }
   }
 
   steps

@@ -20,14 +20,14 @@ test "following the advice earns any commission in six steps, even after a bad s
   village = Village(each(1, 2, 5))
   survey = Survey(village)
   for commission in Commission.all {
-    var chosen = editing.unmarked([:reeve, :reeve, :reeve])
+    var edition = editing.unmarked([:reeve, :reeve, :reeve])
     for _ in 0..6 {
-      advice = survey.advice(commission, chosen) else break
-      chosen = editing.cast(chosen, advice.chapter, advice.narrator)
+      advice = survey.advice(commission, edition) else break
+      edition = editing.cast(edition, advice.chapter, advice.narrator)
     }
 
-    expect commission.is_earned(village, editing.reader_of(village, chosen))
-    expect survey.advice(commission, chosen) is none
+    expect commission.is_earned(village, editing.reader_of(village, edition))
+    expect survey.advice(commission, edition) is none
   }
 }
 
@@ -38,29 +38,29 @@ test "there's no advice on a commission that can't be earned" {
 
 test "with marks, the count and the advice are of the editions that keep them" {
   village = Village(1)
-  var book = editing.unmarked([:builder, :builder, :builder, :builder])
-  book[2].mark = pencil.Mark { position: 2 }
-  book[3].mark = pencil.Mark { position: 0, about: :reeve }
-  survey = Survey(village, marked_as: book)
+  var marked = editing.unmarked([:builder, :builder, :builder, :builder])
+  marked[2].mark = pencil.Mark { position: 2 }
+  marked[3].mark = pencil.Mark { position: 0, about: :reeve }
+  survey = Survey(village, marked_as: marked)
   readers = List.filled_by(625, code => {
-    var other = copy book
+    var edition = copy marked
     for i, chapter in [1, 2, 5, 6] {
-      other = editing.cast(other, chapter, Person.all[code / 5.pow(i) % 5])
+      edition = editing.cast(edition, chapter, Person.all[code / 5.pow(i) % 5])
     }
 
-    editing.reader_of(village, other)
+    editing.reader_of(village, edition)
   })
 
   for commission in Commission.all {
     ways = readers.count(reader => commission.is_earned(village, reader))
     expect survey.ways_to_earn(commission) == ways
 
-    var chosen = copy book
+    var edition = copy marked
     for _ in 0..4 {
-      advice = survey.advice(commission, chosen) else break
-      chosen = editing.cast(chosen, advice.chapter, advice.narrator)
+      advice = survey.advice(commission, edition) else break
+      edition = editing.cast(edition, advice.chapter, advice.narrator)
     }
 
-    expect chosen[2..4] == book[2..] and commission.is_earned_by(village, chosen) == (ways > 0)
+    expect edition[2..4] == marked[2..] and commission.is_earned_by(village, edition) == (ways > 0)
   }
 }

@@ -22,7 +22,7 @@ pub view Appendix(village: Village, edition: Edition, reader: Reader) {
       selected={@open}
       on.select={@open = value}
     >
-      view label(choice) { {choice.title} }
+      view label(part) { {part.title} }
     </tabs.Tabs>
     <tabs.Panel id="appendix" class="panel">
       match @open {

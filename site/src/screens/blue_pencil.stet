@@ -10,36 +10,40 @@ import ../words/names
 import ../words/script
 import ./marking { Marking }
 
-// The choice is the draft that's being looked at, which may not be the one in the book.
+// The choice is the draft that's being looked at, which may not be the one in the edition.
 pub view BluePencil(
   village: Village,
-  book: Edition,
+  edition: Edition,
   chapter: Chapter,
   choice: Choice,
   on.revise: Edition,
 ) {
-  // Back can change the book under the dialog, which then goes.
+  // Back can change the edition under the dialog, which then goes.
   var opened_on: Edition? = none
   live draft = narrate(village, choice.narrator, chapter)
-  live is_told = book.get(chapter - 1) == choice
-  live refusal = reason_not_to_mark(book, @draft)
+  live is_told = edition.get(chapter - 1) == choice
+  live refusal = reason_not_to_mark(edition, @draft)
 
-  // Otherwise the dialog would come back by itself when that book did.
+  // Otherwise the dialog would come back by itself when that edition did.
   task forget_dialog {
-    run while @opened_on != book
+    run while @opened_on != edition
 
     @opened_on = none
   }
 
   fn press() {
-    if choice.mark is none { @opened_on = book } else { on.revise(editing.rub_out(book, chapter)) }
+    if choice.mark is none {
+      @opened_on = edition
+    } else {
+      on.revise(editing.rub_out(edition, chapter))
+    }
   }
 
   <section class="blue-pencil" class.on-draft={not @is_told} aria-label="Blue pencil">
     <div role="status">
       <p class="marks-left">
         <Icon name={icons.pencil}/>
-        <b>"{editing.marks_left(book).with_noun("mark", "marks")} left"</b>
+        <b>"{editing.marks_left(edition).with_noun("mark", "marks")} left"</b>
       </p>
       <p id="pencil-note">
         if choice.mark is some(mark) {
@@ -51,7 +55,7 @@ pub view BluePencil(
           <del>{script.of(@draft.passages[mark.position].scene).gist}</del>
         } else if @is_told {
           {@refusal else "Cut a passage, or question {choice.narrator.first_name} for another."}
-        } else if book.get(chapter - 1)?.mark is not none {
+        } else if edition.get(chapter - 1)?.mark is not none {
           "Recasting this chapter rubs out its mark."
         } else {
           "Once it’s told, you can use the blue pencil."
@@ -70,26 +74,26 @@ pub view BluePencil(
       </button>
     }
   </section>
-  if @opened_on == book {
+  if @opened_on == edition {
     <Marking
       village={village}
-      reader={editing.reader_of(village, book[..chapter - 1])}
+      reader={editing.reader_of(village, edition[..chapter - 1])}
       draft={@draft}
       on.mark={
         @opened_on = none
-        on.revise(editing.with_mark(book, village, chapter, value))
+        on.revise(editing.with_mark(edition, village, chapter, value))
       }
       on.close={@opened_on = none}
     />
   }
 }
 
-fn reason_not_to_mark(book: Edition, draft: Account) -> Text? {
+fn reason_not_to_mark(edition: Edition, draft: Account) -> Text? {
   if not pencil.can_strike(draft, 0) { return "A chapter’s only passage can’t be struck." }
-  if editing.marks_left(book) > 0 { return none }
+  if editing.marks_left(edition) > 0 { return none }
 
   var marked = List<Text>()
-  for i, choice in book {
+  for i, choice in edition {
     if choice.mark is not none { marked.push("{i + 1}") }
   }
 

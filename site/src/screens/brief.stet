@@ -18,7 +18,7 @@ pub view Brief(commission: Commission, village: Village, reader: Reader, on.hint
         <li class={tick.name}>
           <span class="tick" role="img" aria-label={label(tick)}></span>
           <span>
-            "{briefs.wording(term)}{progress(term, reader)}"
+            "{briefs.wording(term)}{running_total(term, reader)}"
             // A screen reader has had this from the mark.
             if tick == :undecided { <small aria-hidden="true">"decided at the end"</small> }
           </span>
@@ -39,7 +39,7 @@ table label(tick: Tick) -> Str {
   :undecided => "Decided at the end"
 }
 
-fn progress(term: Term, reader: Reader) -> Text {
+fn running_total(term: Term, reader: Reader) -> Text {
   so_far = match term {
     :is_surprised(_) => reader.surprises()
     :hears_every_voice => reader.voices()

@@ -35,9 +35,12 @@ pub view Desk(village: Village, here: Place, chapter: Chapter) {
   live reader =
     editing.reader_of(village, here.edition[..if @is_read { chapter } else { chapter - 1 }])
 
-  fn revise(book: Edition) {
-    if here.commission is some(commission) { shelf.keep(village, commission, here.edition, book) }
-    router.step(Place { ..here, edition: book }.href())
+  fn revise(edition: Edition) {
+    if here.commission is some(commission) {
+      shelf.keep(village, commission, here.edition, edition)
+    }
+
+    router.step(Place { ..here, edition }.href())
     @picked = none
   }
 
@@ -52,7 +55,7 @@ pub view Desk(village: Village, here: Place, chapter: Chapter) {
       <tabs.Panel id="narrators" class="draft">
         <BluePencil
           village={village}
-          book={here.edition}
+          edition={here.edition}
           chapter={chapter}
           choice={@choice}
           on.revise={revise(value)}

@@ -1,4 +1,4 @@
-// The finished book: its cover, the reader's review, and whether the commission was earned.
+// The finished edition: its cover, the reader's review, and whether the commission was earned.
 import ../art/banks { Banks }
 import ../art/people { Portrait }
 import ../art/reader_face { ReaderFace }

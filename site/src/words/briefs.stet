@@ -43,22 +43,22 @@ pub table difficulty(ways: Int) -> Str {
   else      => "Gentle"
 }
 
-// Such as "2 marks", or none for an unmarked book.
-pub fn marks_in(book: [Choice]) -> Text? {
-  count = editing.mark_count(book)
+// Such as "2 marks", or none for an unmarked edition.
+pub fn marks_in(edition: [Choice]) -> Text? {
+  count = editing.mark_count(edition)
   if count == 0 { none } else { count.with_noun("mark", "marks") }
 }
 
-// The survey is of the editions that keep the chosen marks.
-pub fn hint(commission: Commission, chosen: [Choice], survey: Survey) -> Text {
+// The survey is of the editions that keep this one's marks.
+pub fn hint(commission: Commission, edition: [Choice], survey: Survey) -> Text {
   if survey.ways_to_earn(commission) == 0 {
-    latest = chosen.find_last_where(choice => choice.mark is not none)
+    latest = edition.find_last_where(choice => choice.mark is not none)
       else return "No unmarked edition of this village earns this commission."
     return "It can’t be done as it stands. Go back and rub out the mark in chapter {latest + 1}."
   }
 
-  advice = survey.advice(commission, chosen) else return "You’ve earned it. Don’t change a word."
+  advice = survey.advice(commission, edition) else return "You’ve earned it. Don’t change a word."
   move = "chapter {advice.chapter} to {advice.narrator.first_name}"
-  if advice.chapter > chosen.size { return "It can still be done. Try giving {move}." }
+  if advice.chapter > edition.size { return "It can still be done. Try giving {move}." }
   "It can’t be done as it stands. Go back and give {move}."
 }

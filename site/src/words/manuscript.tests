@@ -9,16 +9,16 @@ import ./telltales { leaks }
 
 test "all that's printed by the end of a chapter keeps to the scenes that were told by then" (
   number: Number,
-  choices: [Choice; 6],
+  edition: [Choice; 6],
 ) {
   village = Village(number)
-  finished = reader_of(village, choices)
+  finished = reader_of(village, edition)
   var chapters = List<(Account, Handover?)>(), told = List<Scene>()
-  for i, choice in choices {
+  for i, choice in edition {
     account = printed(village, choice, i + 1)
-    handover = handover_after(village, choices[..i], choice)
+    handover = handover_after(village, edition[..i], choice)
     told.append(account.passages.map(passage => passage.scene))
-    verdict = marginalia.verdict(reader_of(village, choices[..i + 1]))
+    verdict = marginalia.verdict(reader_of(village, edition[..i + 1]))
     text = "{chapter_blocks(account, handover, finished).join(" ")} {verdict}"
     expect leaks(text, told) == [] and spoilers(text, account.chapter) == []
     chapters.push((account, handover))

@@ -47,12 +47,12 @@ test "a witness settles what was only hearsay" {
 // The finished edition writes every margin from the reader who has read all six chapters.
 test "a remark in the finished book is the one that the reader made at the time" (
   number: Number,
-  choices: [Choice; 6],
+  edition: [Choice; 6],
   chapter: story.Chapter,
 ) {
   village = Village(number)
-  finished = reader_of(village, choices)
-  at_the_time = reader_of(village, choices[..chapter])
+  finished = reader_of(village, edition)
+  at_the_time = reader_of(village, edition[..chapter])
   for position, note in at_the_time.notes_on(chapter) {
     expect remark(finished, note, position) == remark(at_the_time, note, position)
   }

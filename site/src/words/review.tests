@@ -3,8 +3,8 @@ import ../rules/pencil { Choice }
 import ../rules/story { Kind, Scene }
 import ../rules/village { Number, Village }
 
-test "a review cites only scenes that the reader has read" (number: Number, choices: [Choice; 6]) {
-  reader = reader_of(Village(number), choices)
+test "a review cites only scenes that the reader has read" (number: Number, edition: [Choice; 6]) {
+  reader = reader_of(Village(number), edition)
   text = by(reader).paragraphs.join(" ")
   for actor in Person.all {
     for kind in Kind.all {
