@@ -3,25 +3,18 @@
 import icons { Icon }
 import ../rules/editing { Edition }
 import ../rules/narration { narrate }
-import ../rules/pencil { Choice }
-import ../rules/story { Account, Chapter }
+import ../rules/pencil
+import ../rules/story { Account }
 import ../rules/village { Village }
 import ../words/names
 import ../words/script
 import ./marking { Marking }
+import ./open_draft { OpenDraft }
 
-// The choice is the draft that's being looked at, which may not be the one in the edition.
-pub view BluePencil(
-  village: Village,
-  edition: Edition,
-  chapter: Chapter,
-  choice: Choice,
-  on.revise: Edition,
-) {
+pub view BluePencil(village: Village, edition: Edition, open: OpenDraft, on.revise: Edition) {
   // Back can change the edition under the dialog, which then goes.
   var opened_on: Edition? = none
-  live draft = narrate(village, choice.narrator, chapter)
-  live is_told = edition.get(chapter - 1) == choice
+  live draft = narrate(village, open.choice.narrator, open.chapter)
   live refusal = reason_not_to_mark(edition, @draft)
 
   // Otherwise the dialog would come back by itself when that edition did.
@@ -32,30 +25,30 @@ pub view BluePencil(
   }
 
   fn press() {
-    if choice.mark is none {
+    if open.choice.mark is none {
       @opened_on = edition
     } else {
-      on.revise(editing.rub_out(edition, chapter))
+      on.revise(editing.rub_out(edition, open.chapter))
     }
   }
 
-  <section class="blue-pencil" class.on-draft={not @is_told} aria-label="Blue pencil">
+  <section class="blue-pencil" class.on-draft={not open.is_told()} aria-label="Blue pencil">
     <div role="status">
       <p class="marks-left">
         <Icon name={icons.pencil}/>
         <b>"{editing.marks_left(edition).with_noun("mark", "marks")} left"</b>
       </p>
       <p id="pencil-note">
-        if choice.mark is some(mark) {
+        if open.choice.mark is some(mark) {
           if mark.about is some(about) {
             "Asked about {about.first_name}, in place of passage {mark.position + 1}: "
           } else {
             "Cut (was passage {mark.position + 1}): "
           }
           <del>{script.of(@draft.passages[mark.position].scene).gist}</del>
-        } else if @is_told {
-          {@refusal else "Cut a passage, or question {choice.narrator.first_name} for another."}
-        } else if edition.get(chapter - 1)?.mark is not none {
+        } else if open.is_told() {
+          {@refusal else "Cut a passage, or question {open.choice.narrator.first_name} for another."}
+        } else if edition.get(open.chapter - 1)?.mark is not none {
           "Recasting this chapter rubs out its mark."
         } else {
           "Once it’s told, you can use the blue pencil."
@@ -63,25 +56,25 @@ pub view BluePencil(
       </p>
     </div>
     // One button does both jobs, so that it keeps the focus.
-    if @is_told {
+    if open.is_told() {
       <button
         aria-describedby="pencil-note"
-        class.rubs-out={choice.mark is not none}
-        disabled={choice.mark is none and @refusal is not none}
+        class.rubs-out={open.choice.mark is not none}
+        disabled={open.choice.mark is none and @refusal is not none}
         on.click={press()}
       >
-        if choice.mark is none { "Use the blue pencil" } else { "Rub out the mark" }
+        if open.choice.mark is none { "Use the blue pencil" } else { "Rub out the mark" }
       </button>
     }
   </section>
   if @opened_on == edition {
     <Marking
       village={village}
-      reader={editing.reader_of(village, edition[..chapter - 1])}
+      reader={editing.reader_of(village, edition[..open.chapter - 1])}
       draft={@draft}
       on.mark={
         @opened_on = none
-        on.revise(editing.with_mark(edition, village, chapter, value))
+        on.revise(editing.with_mark(edition, village, open.chapter, value))
       }
       on.close={@opened_on = none}
     />

@@ -6,34 +6,28 @@ import ../art/plate { Plate }
 import ../place { Place }
 import ../rules/editing { Edition }
 import ../rules/handover { handover_after }
-import ../rules/pencil { Choice, printed }
+import ../rules/pencil { printed }
 import ../rules/story { Chapter, Person }
 import ../rules/village { Village }
 import ../shelf
 import ./blue_pencil { BluePencil }
 import ./chapter { ChapterText }
 import ./foot { Foot }
+import ./open_draft { OpenDraft }
 import ./witnesses { Witnesses }
 
 pub view Desk(village: Village, here: Place, chapter: Chapter) {
   // This is whose draft is being looked at, until it's given to the reader.
   var picked: Person? = none
-  live chosen = here.edition.get(chapter - 1)
-  live narrator: Person = @picked else @chosen?.narrator else :builder
-  live is_read = @chosen?.narrator == @narrator
-
-  // A mark belongs to the draft that it was made on.
-  live choice = Choice { narrator: @narrator, mark: if @is_read { @chosen?.mark } else { none } }
-  live account = printed(village, @choice, chapter)
-  live handover = handover_after(village, here.edition[..chapter - 1], @choice)
+  live open = OpenDraft(here.edition, chapter, @picked)
+  live narrator = @open.choice.narrator
+  live account = printed(village, @open.choice, chapter)
+  live handover = handover_after(village, here.edition[..chapter - 1], @open.choice)
+  live reader = editing.reader_of(village, here.edition[..@open.chapters_read()])
 
   // A handover lengthens the opening, and an answer may be longer than the passage that it
   // replaces.
-  live is_set_closer = @handover is not none or @choice.mark?.about is not none
-
-  // On turning back, the reader is shown as they were then, with no word of the later chapters.
-  live reader =
-    editing.reader_of(village, here.edition[..if @is_read { chapter } else { chapter - 1 }])
+  live is_set_closer = @handover is not none or @open.choice.mark?.about is not none
 
   fn revise(edition: Edition) {
     if here.commission is some(commission) {
@@ -53,16 +47,10 @@ pub view Desk(village: Village, here: Place, chapter: Chapter) {
     </div>
     <div class="right-page" class.set-closer={@is_set_closer}>
       <tabs.Panel id="narrators" class="draft">
-        <BluePencil
-          village={village}
-          edition={here.edition}
-          chapter={chapter}
-          choice={@choice}
-          on.revise={revise(value)}
-        />
+        <BluePencil village={village} edition={here.edition} open={@open} on.revise={revise(value)}/>
         <ChapterText account={@account} handover={@handover} reader={@reader}/>
       </tabs.Panel>
-      <Foot reader={@reader} here={here} chapter={chapter} narrator={@narrator} on.give={give()}/>
+      <Foot reader={@reader} here={here} open={@open} on.give={give()}/>
     </div>
     <div class="mind"><Banks reader={@reader}/></div>
   </div>

@@ -1,13 +1,14 @@
-// The foot of the page, where the reader speaks up and the chapter is handed over.
+// The foot of the page, where the reader speaks up and the open draft is given to them.
 import router
 import ../art/reader_face { ReaderFace }
 import ../place { Place }
 import ../rules/reader { Reader }
-import ../rules/story { Chapter, Person }
+import ../rules/story
 import ../words/marginalia
+import ./open_draft { OpenDraft }
 
-pub view Foot(reader: Reader, here: Place, chapter: Chapter, narrator: Person, on.give) {
-  live chosen = here.edition.get(chapter - 1)?.narrator
+pub view Foot(reader: Reader, here: Place, open: OpenDraft, on.give) {
+  name = open.choice.narrator.first_name
 
   <footer>
     <div class="thought">
@@ -18,26 +19,26 @@ pub view Foot(reader: Reader, here: Place, chapter: Chapter, narrator: Person, o
     <div class="buttons">
       <button
         class="give"
-        class.primary={@chosen != narrator}
-        disabled={@chosen == narrator}
+        class.primary={not open.is_told()}
+        disabled={open.is_told()}
         on.click={
           on.give()
           Window.focus("onward")
         }
       >
-        match @chosen {
-          none => "Let {narrator.first_name} tell it"
-          some(other) if other != narrator => "Let {narrator.first_name} tell it instead"
-          some(_) => "{narrator.first_name} has told it"
+        match open.status {
+          :untold => "Let {name} tell it"
+          :told_by_another => "Let {name} tell it instead"
+          :told => "{name} has told it"
         }
       </button>
       <button
         id="onward"
-        class.primary={@chosen == narrator}
-        disabled={@chosen != narrator}
-        on.click={router.push(here.at_page(chapter + 1).href())}
+        class.primary={open.is_told()}
+        disabled={not open.is_told()}
+        on.click={router.push(here.at_page(open.chapter + 1).href())}
       >
-        if chapter == story.chapter_count { "Read the review" } else { "Next chapter" }
+        if open.chapter == story.chapter_count { "Read the review" } else { "Next chapter" }
       </button>
     </div>
   </footer>
