@@ -3,6 +3,7 @@ import test_tabs { BrowserTab, css }
 import ./art/staging
 import ./place { Place }
 import ./playing { open_book, pick, strike, tell }
+import ./rules/full_chapter { FullChapter }
 import ./rules/handover { Handover, handover_after }
 import ./rules/narration { answer, narrate }
 import ./rules/pencil { Choice, Mark }
@@ -25,7 +26,7 @@ fn handover_in(number: Int, told: Str, chapter: Int, choice: Choice, marks: Str 
 }
 
 fn expect_prose(tab: BrowserTab, account: Account, handover: Handover?) {
-  opening = prose.opening(account, handover)
+  opening = prose.opening(FullChapter { account, handover })
   usual = voices.opening(account.narrator, account.chapter)
   expect opening.starts_with(usual) and (opening == usual) == (handover is none)
   expect tab.texts(css(".opening")) == [opening]

@@ -1,14 +1,14 @@
 // A chapter's text, with a margin beside each paragraph.
-import ../rules/handover { Handover }
+import ../rules/full_chapter { FullChapter }
 import ../rules/reader { Reader }
-import ../rules/story { Account }
 import ../words/names
 import ../words/prose
 import ./margin { MarginNote, Slip }
 
 // The chapter is shown as a draft if the reader hasn't got this far.
-pub view ChapterText(account: Account, handover: Handover?, reader: Reader) {
-  live notes = reader.notes_on(account.chapter)
+pub view ChapterText(full: FullChapter, reader: Reader) {
+  live notes = reader.notes_on(full.account.chapter)
+  account = full.account
 
   <article class="chapter person-{account.narrator.name}">
     <header class="line">
@@ -22,7 +22,7 @@ pub view ChapterText(account: Account, handover: Handover?, reader: Reader) {
         </p>
       }
     </header>
-    <div class="line"><p class="opening">{prose.opening(account, handover)}</p></div>
+    <div class="line"><p class="opening">{prose.opening(full)}</p></div>
     for position, passage in account.passages key position {
       paragraph = prose.paragraph(account, position)
       <div class="line">

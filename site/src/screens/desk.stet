@@ -5,8 +5,7 @@ import ../art/banks { Banks }
 import ../art/plate { Plate }
 import ../place { Place }
 import ../rules/editing { Edition }
-import ../rules/handover { handover_after }
-import ../rules/pencil { printed }
+import ../rules/full_chapter { FullChapter }
 import ../rules/story { Chapter, Person }
 import ../rules/village { Village }
 import ../shelf
@@ -21,13 +20,12 @@ pub view Desk(village: Village, here: Place, chapter: Chapter) {
   var picked: Person? = none
   live open = OpenDraft(here.edition, chapter, @picked)
   live narrator = @open.choice.narrator
-  live account = printed(village, @open.choice, chapter)
-  live handover = handover_after(village, here.edition[..chapter - 1], @open.choice)
+  live full = FullChapter(village, here.edition, chapter, @open.choice)
   live reader = editing.reader_of(village, here.edition[..@open.chapters_read()])
 
   // A handover lengthens the opening, and an answer may be longer than the passage that it
   // replaces.
-  live is_set_closer = @handover is not none or @open.choice.mark?.about is not none
+  live is_set_closer = @full.handover is not none or @open.choice.mark?.about is not none
 
   fn revise(edition: Edition) {
     if here.commission is some(commission) {
@@ -43,12 +41,12 @@ pub view Desk(village: Village, here: Place, chapter: Chapter) {
   <div class="spread">
     <div class="left-page">
       <Witnesses village={village} selected={@narrator} on.select={@picked = value}/>
-      <Plate account={@account}/>
+      <Plate account={@full.account}/>
     </div>
     <div class="right-page" class.set-closer={@is_set_closer}>
       <tabs.Panel id="narrators" class="draft">
         <BluePencil village={village} edition={here.edition} open={@open} on.revise={revise(value)}/>
-        <ChapterText account={@account} handover={@handover} reader={@reader}/>
+        <ChapterText full={@full} reader={@reader}/>
       </tabs.Panel>
       <Foot reader={@reader} here={here} open={@open} on.give={give()}/>
     </div>

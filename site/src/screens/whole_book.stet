@@ -3,8 +3,7 @@ import browser
 import widgets/toasts
 import ../art/plate { Plate }
 import ../rules/editing { Edition }
-import ../rules/handover { handover_after }
-import ../rules/pencil { printed }
+import ../rules/full_chapter { full_chapters }
 import ../rules/reader { Reader }
 import ../rules/village { Village }
 import ../words/manuscript
@@ -22,10 +21,7 @@ action copy_link() {
 }
 
 pub view WholeBook(village: Village, edition: Edition, reader: Reader) {
-  live chapters = List.filled_by(
-    edition.size,
-    i => (printed(village, edition[i], i + 1), handover_after(village, edition[..i], edition[i])),
-  )
+  live chapters = full_chapters(village, edition)
 
   fn download() {
     Files.download(
@@ -37,10 +33,10 @@ pub view WholeBook(village: Village, edition: Edition, reader: Reader) {
     <button on.click={copy_link()}>"Copy a link to it"</button>
     <button on.click={download()}>"Download the text"</button>
   </div>
-  for (account, handover) in @chapters key account.chapter {
+  for full in @chapters key full.account.chapter {
     <div class="spread">
-      <div class="illustration"><Plate account={account}/></div>
-      <div class="text"><ChapterText account={account} handover={handover} reader={reader}/></div>
+      <div class="illustration"><Plate account={full.account}/></div>
+      <div class="text"><ChapterText full={full} reader={reader}/></div>
     </div>
   }
 }

@@ -1,7 +1,7 @@
 import ../rules/editing { reader_of }
-import ../rules/handover { handover_after }
+import ../rules/full_chapter { full_chapters }
 import ../rules/narration { narrate }
-import ../rules/pencil { Choice, printed }
+import ../rules/pencil { Choice }
 import ../rules/story { Scene }
 import ../rules/village { Number, Village }
 import ./spoilers { spoilers }
@@ -13,15 +13,15 @@ test "all that's printed by the end of a chapter keeps to the scenes that were t
 ) {
   village = Village(number)
   finished = reader_of(village, edition)
-  var chapters = List<(Account, Handover?)>(), told = List<Scene>()
-  for i, choice in edition {
-    account = printed(village, choice, i + 1)
-    handover = handover_after(village, edition[..i], choice)
-    told.append(account.passages.map(passage => passage.scene))
-    verdict = marginalia.verdict(reader_of(village, edition[..i + 1]))
-    text = "{chapter_blocks(account, handover, finished).join(" ")} {verdict}"
-    expect leaks(text, told) == [] and spoilers(text, account.chapter) == []
-    chapters.push((account, handover))
+  chapters = full_chapters(village, edition)
+  expect chapters.map(full => full.account.chapter) == [1, 2, 3, 4, 5, 6]
+  var told = List<Scene>()
+  for full in chapters {
+    chapter = full.account.chapter
+    told.append(full.account.passages.map(passage => passage.scene))
+    verdict = marginalia.verdict(reader_of(village, edition[..chapter]))
+    text = "{chapter_blocks(full, finished).join(" ")} {verdict}"
+    expect leaks(text, told) == [] and spoilers(text, chapter) == []
   }
 
   expect leaks(write(chapters, finished), told) == []

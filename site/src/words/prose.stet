@@ -1,5 +1,6 @@
 // Turns an account into paragraphs. It's given no village, so it can't say more than the narrator
 // did.
+import ../rules/full_chapter { FullChapter }
 import ../rules/handover { Handover }
 import ../rules/story { Account, Passage, Person }
 import ./names
@@ -11,10 +12,10 @@ pub data Paragraph { lead: Text, body: Text, aside: Text }
 
 pub fn Paragraph.text(self) -> Text { "{@lead} {@body} {@aside}".trim() }
 
-pub fn opening(account: Account, handover: Handover?) -> Text {
-  words = voices.opening(account.narrator, account.chapter)
-  taken_up = handover else return words
-  "{words} {handover_sentence(account.narrator, taken_up)}"
+pub fn opening(full: FullChapter) -> Text {
+  words = voices.opening(full.account.narrator, full.account.chapter)
+  handover = full.handover else return words
+  "{words} {handover_sentence(full.account.narrator, handover)}"
 }
 
 fn handover_sentence(narrator: Person, handover: Handover) -> Text {
