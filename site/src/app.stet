@@ -1,7 +1,7 @@
 import router
 import site
 import widgets/toasts
-import ./place { Place }
+import ./place { Address, Place }
 import ./rules/commission { Commission }
 import ./rules/editing
 import ./rules/story { Chapter }
@@ -16,13 +16,13 @@ import ./words/briefs
 
 const config = site.Config { base: "./" }
 
-live here = Place.parse(
-  router.query("village") else "",
-  router.query("commission") else "",
-  router.query("told") else "",
-  router.query("page") else "",
+live here = Place.parse(Address {
+  village: router.query("village") else "",
+  commission: router.query("commission") else "",
+  told: router.query("told") else "",
   marks: router.query("marks") else "",
-)
+  page: router.query("page") else "",
+})
 
 // The village follows only its number, so no choice of narrator can reach what happened there.
 live number = @here.number

@@ -1,8 +1,9 @@
 // Where a player is. All of it is kept in the address, so Back, a reload and a shared link work.
+// The marks are written as they are in a save, so read notation.stet before you change their form.
+import ./notation
 import ./rules/commission { Commission }
-import ./rules/editing { Edition, Narrators }
-import ./rules/pencil { Mark, Position }
-import ./rules/story { Chapter, Person }
+import ./rules/editing { Edition }
+import ./rules/story
 import ./rules/village { Number, Village }
 
 pub const review_page = story.chapter_count + 1
@@ -15,72 +16,35 @@ pub data Place {
   page: Int = 1,
 }
 
+// The parts of an address, as they were written. One that's missing is empty.
+pub data Address {
+  village: Text = "",
+  commission: Text = "",
+  told: Text = "",
+  marks: Text = "",
+  page: Text = "",
+}
+
 // Anyone can edit an address, so this makes the best of whatever it's given.
-pub fn Place.parse(village: Str, commission: Str, told: Str, page: Str, marks: Str = "") -> Place {
-  number = Number.of(village.to_int() else 1) else 1
-  narrators = parse_narrators(told)
+pub fn Place.parse(address: Address) -> Place {
+  number = Number.of(address.village.to_int() else 1) else 1
+  narrators = notation.parse_narrators(address.told)
   furthest = narrators.size + 1
   Place {
     number,
-    commission: Commission.from_name(commission),
-    edition: parse_marks(marks, Village(number), narrators),
-    page: (page.to_int() else furthest).clamp(1, furthest),
+    commission: Commission.from_name(address.commission),
+    edition: notation.parse_marks(address.marks, Village(number), narrators),
+    page: (address.page.to_int() else furthest).clamp(1, furthest),
   }
-}
-
-// Each person is written as the first letter of their name in the code, such as b for builder.
-fn initial(person: Person) -> Text { person.name.first_bytes(1) }
-
-fn person_for(letter: u8) -> Person? { Person.all.first_where(person => person.name[0] == letter) }
-
-fn parse_narrators(told: Str) -> Narrators {
-  var narrators = List<Person>()
-  for letter in told.first_bytes(story.chapter_count).bytes {
-    narrators.push(person_for(letter) else break)
-  }
-
-  narrators
-}
-
-// Makes the marks in text such as "33.41r", from the left, and skips any that can't be made.
-pub fn parse_marks(marks: Str, village: Village, narrators: Narrators) -> Edition {
-  var edition = editing.unmarked(narrators)
-  for entry in marks.split('.') {
-    (chapter, mark) = parse_mark(entry) else continue
-    edition = editing.with_mark(edition, village, chapter, mark)
-  }
-
-  edition
-}
-
-// An entry has the chapter, the passage's number and, for a question, whom it's about.
-fn parse_mark(entry: [u8]) -> (Chapter, Mark)? {
-  if entry.size is not 2 | 3 { return none }
-  chapter = try Chapter.of(try entry[0].to_digit(10))
-  passage: Int = try entry[1].to_digit(10)
-  about: Person? = if entry.size == 3 { try person_for(entry[2]) } else { none }
-  (chapter, Mark { position: try Position.of(passage - 1), about })
-}
-
-pub fn write_marks(edition: Edition) -> Text {
-  var entries = List<Text>()
-  for i, choice in edition {
-    mark = choice.mark else continue
-    entries.push("{i + 1}{mark.position + 1}{mark.about.map(initial) else ""}")
-  }
-
-  entries.join(".")
 }
 
 pub fn Place.href(self) -> Href {
-  commission = @commission else return "?village={@number}"
-  told = @edition.map(choice => initial(choice.narrator)).join("")
-  marks = write_marks(@edition)
-  if marks.is_empty() {
-    return "?village={@number}&commission={commission.name}&told={told}&page={@page}"
-  }
-
-  "?village={@number}&commission={commission.name}&told={told}&marks={marks}&page={@page}"
+  var link: Href = "?village={@number}"
+  commission = @commission else return link
+  link = "{link}&commission={commission.name}&told={notation.write_narrators(@edition)}"
+  marks = notation.write_marks(@edition)
+  if not marks.is_empty() { link = "{link}&marks={marks}" }
+  "{link}&page={@page}"
 }
 
 pub fn Place.at_page(self, page: Int) -> Place { Place { ..self, page } }

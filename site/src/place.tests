@@ -1,7 +1,22 @@
-import ./rules/editing { unmarked }
+import ./rules/editing { Narrators, unmarked }
+import ./rules/pencil { Mark }
+import ./rules/story { Chapter }
+
+// Reads a query such as "?village=2&told=bb", as app.stet does.
+fn place_at(link: Str) -> Place {
+  parts = link.replace("?", "").split('&').list()
+  query = Map.of(parts, part => ("{part.cut('=').0}", "{part.cut('=').1 else ""}"))
+  Place.parse(Address {
+    village: query.get("village") else "",
+    commission: query.get("commission") else "",
+    told: query.get("told") else "",
+    marks: query.get("marks") else "",
+    page: query.get("page") else "",
+  })
+}
 
 test "an address gives the village, the commission, the narrators and the page" {
-  expect Place.parse("12", "twist", "brmfg", "2") == Place {
+  expect place_at("?village=12&commission=twist&told=brmfg&page=2") == Place {
     number: 12,
     commission: :twist,
     edition: unmarked([:builder, :reeve, :miller, :ferryman, :girl]),
@@ -10,14 +25,14 @@ test "an address gives the village, the commission, the narrators and the page" 
 }
 
 test "a mangled address still leads somewhere" {
-  expect Place.parse("0", "glory", "", "-3") == Place {}
-  expect Place.parse("1", "mercy", "bé", "").edition == unmarked([:builder])
-  expect Place.parse("1", "mercy", "bxb", "7").page == 2
-  expect Place.parse("1", "mercy", "gggggggg", "99").page == 7
+  expect place_at("?village=0&commission=glory&told=&page=-3") == Place {}
+  expect place_at("?village=1&commission=mercy&told=bé").edition == unmarked([:builder])
+  expect place_at("?village=1&commission=mercy&told=bxb&page=7").page == 2
+  expect place_at("?village=1&commission=mercy&told=gggggggg&page=99").page == 7
 }
 
 test "no address skips a chapter" (village: Text, told: Text, page: Int) {
-  place = Place.parse(village, "mercy", told, "{page}")
+  place = Place.parse(Address { village, commission: "mercy", told, page: "{page}" })
   expect 1 <= place.page <= place.edition.size + 1
 }
 
@@ -31,17 +46,17 @@ test "a link leads back to the place that it was made from" (
     link = "{place.href()}"
     ["?village", village, "commission", name, "told", told, "page", leaf] =
       link.replace("&", "=").split('=').list() else panic("a link has these four parts")
-    expect Place.parse(village, name, told, leaf) == place
+    expect Place.parse(Address { village, commission: name, told, page: leaf }) == place
   }
 }
 
 // The marks that are left of an address's, as the page would write them.
 fn marks_kept(told: Str, marks: Str, village: Str = "1") -> Text {
-  write_marks(Place.parse(village, "mercy", told, "", marks: marks).edition)
+  notation.write_marks(Place.parse(Address { village, told, marks }).edition)
 }
 
 test "an address's marks give the chapter, the passage and whom a question is about" {
-  expect Place.parse("1", "mercy", "bbbb", "", marks: "33.41r").edition.map(choice => choice.mark)
+  expect place_at("?told=bbbb&marks=33.41r").edition.map(choice => choice.mark)
     == [none, none, Mark { position: 2 }, Mark { position: 0, about: :reeve }]
   expect marks_kept("bbbb", "41r.33") == "33.41r"
 }
@@ -68,10 +83,8 @@ test "a link leads back to the marks that it was made from" (
     edition = editing.with_mark(edition, Village(number), chapter, mark)
   }
 
-  place = Place { number, commission: :mercy, edition: edition }
+  place = Place { number, commission: :mercy, edition }
   link = "{place.href()}"
-  query = Map.of(link.split('&').list(), part => ("{part.cut('=').0}", "{part.cut('=').1 else ""}"))
-  expect query.has("marks") == (editing.mark_count(edition) > 0)
-  expect Place.parse("{number}", "mercy", query["told"], "1", marks: query.get("marks") else "")
-    == place
+  expect link.contains("marks") == (editing.mark_count(edition) > 0)
+  expect place_at(link) == place
 }

@@ -88,11 +88,3 @@ pub fn store_saves(tab: BrowserTab, commissions: [Commission], save: Save, villa
   books = Map.of(commissions, commission => ("{village}/{commission.name}", save))
   tab.store(:local, "shelf", json.encode(Stored { books }))
 }
-
-// The narrators for letters such as "bbfr".
-pub fn narrators(told: Str) -> List<Person> {
-  told.bytes.map(letter => {
-    Person.all.first_where(person => person.name[0] == letter)
-      else panic("nobody is {Char(letter)}")
-  })
-}

@@ -1,7 +1,7 @@
 // The proofs end at an account and a reader. These tests read back what the page makes of them.
 import test_tabs { BrowserTab, css }
 import ./art/staging
-import ./place { Place }
+import ./place { Address, Place }
 import ./playing { open_book, pick, strike, tell }
 import ./rules/full_chapter { FullChapter }
 import ./rules/handover { Handover, handover_after }
@@ -21,7 +21,7 @@ fn line_of(position: Int) -> Text { ".chapter > .line:nth-child({position + 3})"
 
 // The handover that this choice would have, in a chapter of the edition at such an address.
 fn handover_in(number: Int, told: Str, chapter: Int, choice: Choice, marks: Str = "") -> Handover? {
-  here = Place.parse("{number}", "", told, "", marks: marks)
+  here = Place.parse(Address { village: "{number}", told, marks })
   handover_after(Village(here.number), here.edition[..chapter - 1], choice)
 }
 

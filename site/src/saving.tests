@@ -1,8 +1,9 @@
 // What the browser saves, as the title page shows it: bookmarks, seals and "Your editions".
 import random
 import test_tabs { BrowserTab, css, open_tab }
-import ./place { Place }
-import ./playing { Save, cut, narrators, open_book, recast, store_saves, tell }
+import ./notation { parse_narrators, write_marks }
+import ./place { Address, Place }
+import ./playing { Save, cut, open_book, recast, store_saves, tell }
 import ./rules/commission { Commission }
 import ./rules/story { Person }
 import ./words/briefs
@@ -123,7 +124,7 @@ fn any_place(edit rng: random.Rng, village: Int, commission: Commission, chapter
     if rng.below(3) == 0 { marks.add("{chapter}{rng.below(3) + 1}.") }
   }
 
-  Place.parse("{village}", commission.name, told, "", marks: marks)
+  Place.parse(Address { village: "{village}", commission: commission.name, told, marks })
 }
 
 test "every saved book on the title page opens from it, whether or not its commission is offered" {
@@ -139,8 +140,8 @@ test "every saved book on the title page opens from it, whether or not its commi
       save = Save {
         unfinished: half_told.edition.map(choice => choice.narrator),
         finished: finished.edition.map(choice => choice.narrator),
-        unfinished_marks: place.write_marks(half_told.edition),
-        finished_marks: place.write_marks(finished.edition),
+        unfinished_marks: write_marks(half_told.edition),
+        finished_marks: write_marks(finished.edition),
       }
 
       store_saves(tab, [commission], save, village: village)
@@ -256,7 +257,7 @@ test "today's form of save is written to the letter" {
 
 test "a book that an earlier release saved can be finished, which takes out its bookmark" {
   tab = open_tab("/")
-  store_saves(tab, [:mercy], Save { is_earned: true, unfinished: narrators("ggggg") })
+  store_saves(tab, [:mercy], Save { is_earned: true, unfinished: parse_narrators("ggggg") })
   tab.reload()
   expect tab.texts(css(".bookmark")) == ["At chapter 6"] and tab.count(css(".finished")) == 0
   tab.click(css("h3", text: "Forgive the Builder"))
@@ -269,7 +270,12 @@ test "a book that an earlier release saved can be finished, which takes out its 
 // This form of save has a finished edition, but no winner.
 fn open_old_save(finished: Str) -> BrowserTab {
   tab = open_tab("/")
-  save = Save { is_earned: true, unfinished: narrators("g"), finished: narrators(finished) }
+  save = Save {
+    is_earned: true,
+    unfinished: parse_narrators("g"),
+    finished: parse_narrators(finished),
+  }
+
   store_saves(tab, [:truth], save)
   tab.reload()
   expect tab.texts(css(".marks b")) == ["At chapter 2", "✓ Earned"]
@@ -297,9 +303,9 @@ test "a winner that was saved before there was a pencil stays ahead of a marked 
   tab = open_book("bbbbrb", 4)
   save = Save {
     is_earned: true,
-    unfinished: narrators(""),
-    finished: narrators("gggggg"),
-    winner: narrators("bbbrrb"),
+    unfinished: parse_narrators(""),
+    finished: parse_narrators("gggggg"),
+    winner: parse_narrators("bbbrrb"),
   }
 
   store_saves(tab, [:mercy], save)

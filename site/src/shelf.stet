@@ -2,7 +2,7 @@
 // told, the last one finished, and the last one that earned it with the fewest marks.
 import json { Json }
 import storage
-import ./place { parse_marks, write_marks }
+import ./notation { parse_marks, write_marks }
 import ./rules/commission { Commission }
 import ./rules/editing { Edition, Narrators, mark_count }
 import ./rules/story

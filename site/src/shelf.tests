@@ -1,4 +1,4 @@
-import ./place { Place }
+import ./place { Address, Place }
 
 // Few editions win, so the test draws from these, in village 1. A sample that earns one of the two
 // commissions loses the other.
@@ -16,7 +16,7 @@ table Sample    | told: Str | marks: Str | count: Int | earns: Commission? {
   half_marked   | "bbbbr"   | "21.41r"   | 2          | none
 }
 
-fn Sample.edition(self) -> Edition { Place.parse("1", "", @told, "", marks: @marks).edition }
+fn Sample.edition(self) -> Edition { Place.parse(Address { told: @told, marks: @marks }).edition }
 
 fn Sample.is_finished(self) -> Bool { @told.size == 6 }
 

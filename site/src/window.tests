@@ -1,7 +1,8 @@
 // Whether each screen fits its window, and what stays in view in a small one, where the faces and
 // the foot of the page lie over the book.
 import test_tabs { BoundingBox, BrowserTab, css, open_tab }
-import ./playing { Save, narrators, open_book, pick, store_saves, strike, tell }
+import ./notation { parse_narrators }
+import ./playing { Save, open_book, pick, store_saves, strike, tell }
 import ./rules/commission { Commission }
 import ./rules/story { Person }
 
@@ -73,7 +74,7 @@ test "twelve editions each have a name and room of their own, on a phone too" {
 test "six rows of marked editions fit a laptop's window, and a phone's width" {
   set_time_limit(120s)
   tab = open_tab("/")
-  told = narrators("gggggg")
+  told = parse_narrators("gggggg")
   store_saves(tab, Commission.all, Save {
     winner: told,
     finished: told,
