@@ -255,7 +255,7 @@ test "today's form of save is written to the letter" {
   expect tab.stored(:local, "shelf") == stored_today.replace("\n", "")
 }
 
-test "a book that an earlier release saved can be finished, which takes out its bookmark" {
+test "a book in the first form of save can be finished, which takes out its bookmark" {
   tab = open_tab("/")
   store_saves(tab, [:mercy], Save { is_earned: true, unfinished: parse_narrators("ggggg") })
   tab.reload()
@@ -267,7 +267,7 @@ test "a book that an earlier release saved can be finished, which takes out its 
   expect tab.count(css(".finished a")) == 1
 }
 
-// This form of save has a finished edition, but no winner.
+// This is the second form of save, with a finished edition but no winner.
 fn open_old_save(finished: Str) -> BrowserTab {
   tab = open_tab("/")
   save = Save {

@@ -6,7 +6,7 @@ import ./notation { parse_marks, write_marks }
 import ./rules/commission { Commission }
 import ./rules/editing { Edition, Narrators, mark_count }
 import ./rules/story
-import ./rules/village { Number, Village }
+import ./rules/village { Village }
 
 pub data Progress {
   is_earned: Bool = false,
@@ -21,7 +21,7 @@ fn displaces(edition: Edition, held: Edition, village: Village, commission: Comm
     and (mark_count(edition) <= mark_count(held) or not commission.is_earned_by(village, held))
 }
 
-// A save from an earlier release has no winner, but its finished edition may be one.
+// The finished edition may be a better winner than the one that's held, for the reasons at `Save`.
 fn Progress.best_winner(self, village: Village, commission: Commission) -> Edition {
   if displaces(@finished, @winner, village, commission) { @finished } else { @winner }
 }
@@ -111,8 +111,17 @@ fn Progress.record(
   proof best_comes_first(self, village, commission)
 }
 
-// Progress as it's stored. The marks are written as in an address, and have fields of their own so
-// that a tab with an earlier release can still read the rest.
+// Progress as it's stored. There are four forms of save, and each added fields to the one before.
+// All of them still open, since a field that's missing is read as empty.
+//
+// 1. The first has is_earned and unfinished. Its seal and its bookmark show, with nothing to list.
+// 2. The second adds finished. It has no winner, so `best_winner` tries the finished edition.
+// 3. The third adds winner. It's from before the pencil, so its editions are rightly unmarked.
+// 4. Today's adds the marks, written by notation.stet. They have fields of their own, so that a tab
+//    from before the pencil can still read the rest.
+//
+// Such a tab writes the third form back, which drops the marks, and may leave a winner that no
+// longer wins. So `displaces` judges the held winner afresh.
 data Save {
   is_earned: Bool = false,
   unfinished: Narrators = [],
@@ -145,14 +154,20 @@ fn Save.progress(self, village: Village) -> Progress {
 }
 
 data Shelf { saves: Map<Text, Save> = Map() }
-Shelf is Json { saves as "books" }
+Shelf is Json { saves as "books" }  // Every form of save is stored under this name.
+
+fn key_for(village: Village, commission: Commission) -> Text {
+  "{village.number}/{commission.name}"
+}
+
+fn Shelf.progress(self, village: Village, commission: Commission) -> Progress {
+  (@saves.get(key_for(village, commission)) else Save {}).progress(village)
+}
 
 live slot = storage.slot("shelf", Shelf {})
 
-fn key_for(number: Number, commission: Commission) -> Text { "{number}/{commission.name}" }
-
 pub fn progress(village: Village, commission: Commission) -> Progress {
-  (@slot.value.saves.get(key_for(village.number, commission)) else Save {}).progress(village)
+  @slot.value.progress(village, commission)
 }
 
 pub fn editions(village: Village, commission: Commission) -> List<Edition> {
@@ -161,10 +176,9 @@ pub fn editions(village: Village, commission: Commission) -> List<Edition> {
 
 // This is called only when the player changes an edition, so opening a friend's link earns nothing.
 pub fn keep(village: Village, commission: Commission, before: Edition, after: Edition) {
-  key = key_for(village.number, commission)
   @slot.change(shelf => {
-    var latest = (shelf.saves.get(key) else Save {}).progress(village)
+    var latest = shelf.progress(village, commission)
     latest.record(village, commission, before, after)
-    shelf.saves[key] = Save.of(latest)
+    shelf.saves[key_for(village, commission)] = Save.of(latest)
   })
 }

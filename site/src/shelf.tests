@@ -38,6 +38,8 @@ test "whatever is saved, the last winner with the fewest marks is listed, then t
   village = Village(1)
   for commission in [Commission.mercy, :truth] {
     var stored = Save {}, finished = List<Sample>()
+
+    // Like the second form of save, this has a finished edition and no winner.
     if old_save is some(sample) and sample.is_finished() {
       stored = Save.of(Progress { finished: sample.edition() })
       finished.push(sample)
@@ -54,7 +56,7 @@ test "whatever is saved, the last winner with the fewest marks is listed, then t
   }
 }
 
-test "a winner whose marks an earlier release has dropped doesn't keep a real one off the list" {
+test "a winner whose marks a tab from before the pencil dropped doesn't keep a real one off the list" {
   village = Village(1)
   var progress = Progress { is_earned: true, winner: Sample.loss.edition() }
   progress.record(village, :mercy, [], Sample.two_cuts.edition())
