@@ -44,12 +44,14 @@ pub fn Commission.is_earned_by(self, village: Village, edition: Edition) -> Bool
 }
 
 pub fn Term.tick(self, village: Village, reader: Reader) -> Tick {
-  // Just two terms wait, and only until the edition is finished.
+  // Just two terms wait, and only until the edition is finished. The 6 is written out, so that the
+  // proof fails if chapter_count is wrong.
   claim (result == :undecided)
     == (self is :blames_the_culprit | :misled_until_the_inquest and reader.narrators.size < 6)
   claim result == :undecided or (result == :met) == @is_met(village, reader)
 
-  // A suspect who is only watched isn't blamed.
+  // A suspect who is only watched isn't blamed. The 5 is written out, so that the proof fails if
+  // night_of_the_fall is too early.
   claim if self is :blames(_) and reader.narrators.size < 5 { result == :unmet }
 
   // These two hold the reader's guess up against the culprit, so either answer is a clue.

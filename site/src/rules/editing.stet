@@ -23,7 +23,7 @@ pub fn marks_left(edition: Edition) -> Int { marks_allowed - mark_count(edition)
 pub fn cast(take edition: Edition, chapter: Chapter, narrator: Person) -> Edition {
   // Recasting a chapter rubs out its mark alone.
   claim if chapter <= edition.size + 1 { result[chapter - 1] == Choice { narrator, mark: none } }
-  claim every i in 0..6 { i == chapter - 1 or result.get(i) == edition.get(i) }
+  claim every i in 0..story.chapter_count { i == chapter - 1 or result.get(i) == edition.get(i) }
 
   if chapter <= edition.size { edition[chapter - 1] = Choice { narrator } }
   if chapter == edition.size + 1 { edition.push(Choice { narrator }) }
@@ -32,8 +32,10 @@ pub fn cast(take edition: Edition, chapter: Chapter, narrator: Person) -> Editio
 
 // Makes the mark, unless it's against the rules. A question that has no answer becomes a cut.
 pub fn with_mark(take edition: Edition, village: Village, chapter: Chapter, mark: Mark) -> Edition {
-  claim every i in 0..6 { i == chapter - 1 or result.get(i) == edition.get(i) }
+  claim every i in 0..story.chapter_count { i == chapter - 1 or result.get(i) == edition.get(i) }
   claim result.size == edition.size
+
+  // The 3 is written out, so that the proof fails if marks_allowed is wrong.
   claim if edition.get(chapter - 1) is some(choice) {
     passages = narrate(village, choice.narrator, chapter).passages.size
     if choice.mark is none and mark_count(edition) < 3 and passages > max(1, mark.position) {
@@ -57,7 +59,7 @@ pub fn with_mark(take edition: Edition, village: Village, chapter: Chapter, mark
 }
 
 pub fn rub_out(take edition: Edition, chapter: Chapter) -> Edition {
-  claim every i in 0..6 { result.get(i)?.narrator == edition.get(i)?.narrator }
+  claim every i in 0..story.chapter_count { result.get(i)?.narrator == edition.get(i)?.narrator }
   claim every i in 0..edition.size {
     result[i].mark == if i == chapter - 1 { none } else { edition[i].mark }
   }

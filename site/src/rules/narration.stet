@@ -56,7 +56,8 @@ pub fn narrate(village: Village, narrator: Person, chapter: Chapter) -> Account 
   // Nobody gives away what's still to come.
   claim every passage in result.passages { passage.happened <= chapter }
 
-  // No chapter is empty, and one is short only if the narrator has no more to tell.
+  // No chapter is empty, and one is short only if the narrator has no more to tell. The 3 is
+  // written out, so that the proof fails if passages_in_a_chapter is wrong.
   claim not result.passages.is_empty()
   claim result.passages.size
     == min(3, village.events.count(event => can_tell(event, village, narrator, chapter)))

@@ -33,7 +33,8 @@ pub fn printed(village: Village, choice: Choice, chapter: Chapter) -> Account {
     }
   }
 
-  // No mark empties a chapter, or puts in it what the narrator didn't know or wouldn't say.
+  // No mark empties a chapter, or puts in it what the narrator didn't know or wouldn't say. The 3
+  // is written out, so that the proof fails if passages_in_a_chapter is too large.
   claim 1 <= result.passages.size <= 3
   claim every passage in result.passages {
     narration.is_honest(passage, village, choice.narrator, chapter)

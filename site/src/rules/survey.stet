@@ -1,5 +1,5 @@
-// Reads every unmarked edition of a village, so that the page never offers a commission that can't
-// be earned, and can give advice on one that can.
+// Reads a village's editions, to find those that earn each commission. The title page counts the
+// unmarked ones, and a hint steers toward one that has the player's marks, if there are any.
 import ./commission { Commission }
 import ./editing { Narrators }
 import ./pencil { Choice, printed }

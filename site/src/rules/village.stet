@@ -55,7 +55,6 @@ pub fn Village.new(number: Number) -> Village {
     invariant every i in 0..done { has_small_talk(events, deeds[i].0) }
 
     for staged, (kind, chapter) in plan_year(deed, edit rng) {
-      invariant every i in 0..done { has_small_talk(events, deeds[i].0) }
       invariant staged == 0 or has_small_talk(events, actor)
 
       events.push(stage(Scene { actor, kind }, chapter, edit rng))

@@ -1,3 +1,5 @@
+/* On the open book, `set-closer` in desk.css may override the line height of .opening and .passage,
+   and the padding under a passage. */
 .line { display: grid; grid-template-columns: minmax(0, 1fr) var(--margin-width) }
 .line > :first-child { margin: 0; padding: 0 1.4rem 0.85rem 2.6rem }
 h2 { margin: 0; font-size: 2rem; font-weight: 400; line-height: 1.15 }

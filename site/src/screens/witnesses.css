@@ -40,6 +40,7 @@ small { color: var(--faded); font-size: 0.8rem; font-style: italic; font-weight:
   .loyalties { margin-top: 0.1rem; font-size: 0.9rem }
 }
 
+/* desk.css has the same query, to scroll the focus clear of the faces. Change the two together. */
 @media (max-width: 62rem) and (min-height: 36rem) {
   .witnesses { position: sticky; top: 0; z-index: 1 }
 }
