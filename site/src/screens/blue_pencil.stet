@@ -14,7 +14,8 @@ import ./open_draft { OpenDraft }
 pub view BluePencil(village: Village, edition: Edition, open: OpenDraft, on.revise: Edition) {
   // Back can change the edition under the dialog, which then goes.
   var opened_on: Edition? = none
-  live draft = narrate(village, open.choice.narrator, open.chapter)
+  live choice = open.choice
+  live draft = narrate(village, @choice.narrator, open.chapter)
   live refusal = reason_not_to_mark(edition, @draft)
 
   // Otherwise the dialog would come back by itself when that edition did.
@@ -25,7 +26,7 @@ pub view BluePencil(village: Village, edition: Edition, open: OpenDraft, on.revi
   }
 
   fn press() {
-    if open.choice.mark is none {
+    if @choice.mark is none {
       @opened_on = edition
     } else {
       on.revise(editing.rub_out(edition, open.chapter))
@@ -39,7 +40,7 @@ pub view BluePencil(village: Village, edition: Edition, open: OpenDraft, on.revi
         <b>"{editing.marks_left(edition).with_noun("mark", "marks")} left"</b>
       </p>
       <p id="pencil-note">
-        if open.choice.mark is some(mark) {
+        if @choice.mark is some(mark) {
           if mark.about is some(about) {
             "Asked about {about.first_name}, in place of passage {mark.position + 1}: "
           } else {
@@ -47,7 +48,7 @@ pub view BluePencil(village: Village, edition: Edition, open: OpenDraft, on.revi
           }
           <del>{script.of(@draft.passages[mark.position].scene).gist}</del>
         } else if open.is_told() {
-          {@refusal else "Cut a passage, or question {open.choice.narrator.first_name} for another."}
+          {@refusal else "Cut a passage, or question {@choice.narrator.first_name} for another."}
         } else if edition.get(open.chapter - 1)?.mark is not none {
           "Recasting this chapter rubs out its mark."
         } else {
@@ -59,11 +60,11 @@ pub view BluePencil(village: Village, edition: Edition, open: OpenDraft, on.revi
     if open.is_told() {
       <button
         aria-describedby="pencil-note"
-        class.rubs-out={open.choice.mark is not none}
-        disabled={open.choice.mark is none and @refusal is not none}
+        class.rubs-out={@choice.mark is not none}
+        disabled={@choice.mark is none and @refusal is not none}
         on.click={press()}
       >
-        if open.choice.mark is none { "Use the blue pencil" } else { "Rub out the mark" }
+        if @choice.mark is none { "Use the blue pencil" } else { "Rub out the mark" }
       </button>
     }
   </section>

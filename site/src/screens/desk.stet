@@ -45,7 +45,12 @@ pub view Desk(village: Village, here: Place, chapter: Chapter) {
     </div>
     <div class="right-page" class.set-closer={@is_set_closer}>
       <tabs.Panel id="narrators" class="draft">
-        <BluePencil village={village} edition={here.edition} open={@open} on.revise={revise(value)}/>
+        <BluePencil
+          village={village}
+          edition={here.edition}
+          open={@open}
+          on.revise={revise(value)}
+        />
         <ChapterText full={@full} reader={@reader}/>
       </tabs.Panel>
       <Foot reader={@reader} here={here} open={@open} on.give={give()}/>
