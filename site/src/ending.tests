@@ -7,6 +7,7 @@ import ./words/script
 
 with test_tabs
 
+// This is the first game in README.md.
 test "a whole game, from the title page to forgiveness for the builder" {
   tab = open_tab("/")
   tab.click(css("h3", text: "Forgive the Builder"))
@@ -17,6 +18,7 @@ test "a whole game, from the title page to forgiveness for the builder" {
 
   tell(tab, :builder)
   tab.click("Read the review")
+  expect tab.address() == "/?village=1&commission=mercy&told=bbfrrb&page=7"
   expect tab.texts(css(".stamp")) == ["Earned"]
   expect tab.texts(css(".headline")) == ["“I blame Maren, and I forgive her”"]
   expect tab.texts(css(".book-title")) == ["Maren’s Side"]
